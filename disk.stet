@@ -1,0 +1,65 @@
+// A simulated disk: a row of equal blocks, and a head whose work is metered.
+
+pub type BlockSize = Size where it >= 1
+
+// The position of a block on the disk.
+pub type Address = Size
+
+// What the disk has done since the meter was last reset.
+pub data Meter {
+  blocks_read: Int = 0,
+  blocks_written: Int = 0,
+  // The times that the head went anywhere but on to the next block.
+  seeks: Int = 0,
+  // Those of the seeks that went toward the start of the disk.
+  backward_seeks: Int = 0,
+}
+
+pub type Disk {
+  pub readonly block_size: BlockSize,
+  pub readonly block_count: Size,
+  bytes: List<u8>,
+  // The block that can be reached without a seek, or none if the head is parked.
+  head: Address? = none,
+  pub readonly meter: Meter = Meter {},
+}
+
+pub fn Disk.new(block_size: BlockSize, block_count: Size) -> Disk {
+  Disk { block_size, block_count, bytes: List.filled(block_size * block_count, u8(0)) }
+}
+
+// Reads one block, and fills `out` with its bytes from `offset` on.
+pub fn Disk.read_block(edit self, address: Address, edit out: [u8], offset: Size = 0) {
+  require offset + out.size <= @block_size
+
+  @go_to(address)
+  @meter.blocks_read += 1
+  start = address * @block_size + offset
+  out.copy_from(@bytes[start..start + out.size])
+}
+
+// Writes one block, and fills what `bytes` leaves of it with zeros.
+pub fn Disk.write_block(edit self, address: Address, bytes: [u8]) {
+  require bytes.size <= @block_size
+
+  @go_to(address)
+  @meter.blocks_written += 1
+  start = address * @block_size
+  @bytes[start..start + bytes.size].copy_from(bytes)
+  @bytes[start + bytes.size..start + @block_size].fill(0)
+}
+
+// Zeroes the meter and parks the head, so that a measurement doesn't depend on what came before it.
+pub fn Disk.reset_meter(edit self) {
+  @meter = Meter {}
+  @head = none
+}
+
+fn Disk.go_to(edit self, address: Address) {
+  if @head is some(head) and head != address {
+    @meter.seeks += 1
+    if address < head { @meter.backward_seeks += 1 }
+  }
+
+  @head = address + 1
+}

@@ -1,0 +1,23 @@
+test "a short write leaves nothing of the block's old bytes" {
+  var disk = Disk.new(4, 2)
+  disk.write_block(0, "abcd")
+  disk.write_block(1, "efgh")
+  disk.write_block(0, "x")
+
+  var out = [u8(9); 4]
+  disk.read_block(0, edit out)
+  expect out == ['x', 0, 0, 0]
+  disk.read_block(1, edit out[..2], offset: 1)
+  expect out == ['f', 'g', 0, 0]
+}
+
+test "the meter counts each jump of the head, and which way it went" {
+  var disk = Disk.new(1, 10), out = [u8(0)]
+  for address in [3, 4, 5, 8, 8, 0] { disk.read_block(address, edit out) }
+  disk.write_block(1, "a")
+  expect disk.meter == Meter { blocks_read: 6, blocks_written: 1, seeks: 3, backward_seeks: 2 }
+
+  disk.reset_meter()
+  disk.read_block(7, edit out)
+  expect disk.meter == Meter { blocks_read: 1 }
+}
