@@ -49,6 +49,28 @@ pub fn Disk.write_block(edit self, address: Address, bytes: [u8]) {
   @bytes[start + bytes.size..start + @block_size].fill(0)
 }
 
+// Treats these blocks as one string of bytes, and fills `out` from `offset` on.
+pub fn Disk.read_blocks(edit self, addresses: [Address], offset: Size, edit out: [u8]) {
+  var index = offset / @block_size, skipped = offset % @block_size, done = 0
+  while done < out.size {
+    decreases out.size - done
+
+    size = min(@block_size - skipped, out.size - done)
+    @read_block(addresses[index], edit out[done..done + size], skipped)
+    done += size
+    index += 1
+    skipped = 0
+  }
+}
+
+pub fn Disk.write_blocks(edit self, addresses: [Address], bytes: [u8]) {
+  require addresses.size == bytes.size.ceil_div(@block_size)
+
+  for index, address in addresses {
+    @write_block(address, bytes[index * @block_size..].first_items(@block_size))
+  }
+}
+
 // Zeroes the meter and parks the head, so that a measurement doesn't depend on what came before it.
 pub fn Disk.reset_meter(edit self) {
   @meter = Meter {}

@@ -1,0 +1,43 @@
+test "a file reads back exactly, whatever its size" (bytes: List<u8>) {
+  block_size = each(1, 3, 16)
+  var volume = Volume(block_size, bytes.size)
+  volume.write("a", bytes)
+  expect volume.read("a") == bytes and volume.size_of("a") == bytes.size
+  expect volume.free_blocks() == bytes.size - bytes.size.ceil_div(block_size)
+}
+
+test "any part of a file can be read" {
+  text = "the quick brown fox"
+  var volume = Volume(4, 8)
+  volume.write("a", text)
+  for offset in 0..text.size + 3 {
+    for size in 0..text.size + 3 {
+      var out = List.filled(size, u8(0))
+      count = volume.read_at("a", offset, edit out)
+      expect out[..count] == text.bytes[min(offset, text.size)..min(offset + size, text.size)]
+    }
+  }
+}
+
+test "a file can use the gaps that others left, and its own old blocks" {
+  var volume = Volume(2, 4)
+  for name in ["d", "c", "b", "a"] { volume.write(name, name) }
+  volume.remove("d")
+  volume.remove("b")
+  volume.write("a", "123456")
+  expect volume.addresses_of("a") == [0, 2, 3] and volume.file_names() == ["a", "c"]
+  expect volume.read("a") == "123456".bytes and volume.read("c") == "c".bytes
+}
+
+test "a write that doesn't fit leaves the old file" {
+  var volume = Volume(2, 2)
+  volume.write("a", "old")
+  expect volume.write("a", "far too long") fails :disk_full(4)
+  expect volume.read("a") == "old".bytes
+}
+
+test "a missing file is refused" {
+  var volume = Volume(2, 2)
+  expect volume.read("a") fails :no_such_file("a")
+  expect volume.remove("a") fails :no_such_file("a")
+}
