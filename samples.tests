@@ -28,3 +28,35 @@ pub fn band_of_byte(needs: [Size], offset: Int) -> Int {
 
   panic("the byte is past the plane's end")
 }
+
+// Runs a press whose buffers have these sizes, and says whether it gets to the end of the page.
+pub fn can_print(block_size: Int, needs: [List<Size>], order: [Size], sizes: [Size]) -> Bool {
+  var unread = needs.map(each_band => Int(each_band.sum())), held = List.filled(needs.size, 0)
+  var band = 0, position = 0
+  while band < needs[0].size {
+    if every plane in 0..needs.size { held[plane] >= needs[plane][band] } {
+      for plane in 0..needs.size { held[plane] -= needs[plane][band] }
+      band += 1
+    } else {
+      plane = order.get(position) else return false
+      position += 1
+      held[plane] += min(block_size, unread[plane])
+      unread[plane] -= min(block_size, unread[plane])
+      if held[plane] > sizes[plane] { return false }
+    }
+  }
+
+  true
+}
+
+// Says whether these sizes are enough, and none would be with a byte less, even beside huge others.
+pub fn are_smallest(block_size: Int, needs: [List<Size>], order: [Size], sizes: [Size]) -> Bool {
+  for plane, size in sizes {
+    if size == 0 { continue }
+    smaller =
+      List.filled_by(sizes.size, other => Size(if other == plane { size - 1 } else { 1 << 40 }))
+    if can_print(block_size, needs, order, smaller) { return false }
+  }
+
+  can_print(block_size, needs, order, sizes)
+}
