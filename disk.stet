@@ -71,6 +71,27 @@ pub fn Disk.write_blocks(edit self, addresses: [Address], bytes: [u8]) {
   }
 }
 
+// Moves each block from its key to its value, as if all moved at once. The values have to differ
+// from each other. It needs no free blocks: before it overwrites a block that has yet to move, it
+// picks that one up, and moves it next.
+pub fn Disk.move_blocks(edit self, take moves: Map<Address, Address>) {
+  var carried = List.filled(@block_size, u8(0)), displaced = List.filled(@block_size, u8(0))
+  for source in moves.keys() {
+    var target = moves.swap_remove(source) else continue
+    @read_block(source, edit carried)
+    while moves.swap_remove(target) is some(next_target) {
+      decreases moves.size
+
+      @read_block(target, edit displaced)
+      @write_block(target, carried)
+      swap(edit carried, edit displaced)
+      target = next_target
+    }
+
+    @write_block(target, carried)
+  }
+}
+
 // Zeroes the meter and parks the head, so that a measurement doesn't depend on what came before it.
 pub fn Disk.reset_meter(edit self) {
   @meter = Meter {}

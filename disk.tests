@@ -1,3 +1,5 @@
+import random
+
 test "a short write leaves nothing of the block's old bytes" {
   var disk = Disk.new(4, 2)
   disk.write_block(0, "abcd")
@@ -20,4 +22,21 @@ test "the meter counts each jump of the head, and which way it went" {
   disk.reset_meter()
   disk.read_block(7, edit out)
   expect disk.meter == Meter { blocks_read: 1 }
+}
+
+test "moves may form chains and cycles, and each costs one read and one write" (seed: u16) {
+  count = each(0, 1, 5, 8)
+  var sources = List.filled_by(8, at => Size(at)), rng = random.new(seed)
+  rng.shuffle(edit sources)
+  var targets = copy sources
+  rng.shuffle(edit targets)
+
+  var disk = Disk.new(1, 8), expected = List.filled_by(8, at => u8(at))
+  for at in 0..8 { disk.write_block(at, [u8(at)]) }
+  for index in 0..count { expected[targets[index]] = u8(sources[index]) }
+
+  disk.reset_meter()
+  disk.move_blocks(Map.of_pairs(List.filled_by(count, index => (sources[index], targets[index]))))
+  expect disk.bytes == expected
+  expect disk.meter.blocks_read == count and disk.meter.blocks_written == count
 }
