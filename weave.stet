@@ -3,7 +3,13 @@
 
 pub module
 
+part bundles
+
+import ./buffers { smallest_buffers }
 import ./disk { Disk }
+import ./job { Demand, Job }
+import ./layout { Layout }
+import ./order { fresh_order }
 import ./space { Space }
 
 pub type Address = disk.Address
@@ -13,6 +19,14 @@ pub type Meter = disk.Meter
 // Why a call was refused. A refused call has changed nothing.
 pub type Refusal =
   | no_such_file(Text)
+  | no_such_bundle(Text)
+  | bundle_exists(Text)
+  | no_planes
+  // Each of these holds the name of the file that's at fault.
+  | in_a_bundle(Text)
+  | listed_twice(Text)
+  | wrong_band_count(Text)
+  | needs_differ_from_size(Text)
   // Holds how many more free blocks the call needed.
   | disk_full(Size)
 
@@ -20,22 +34,34 @@ Refusal is Shown {
   fn text(self) -> Text {
     match self {
       :no_such_file(file) => "there's no file named {file}"
+      :no_such_bundle(bundle) => "there's no bundle named {bundle}"
+      :bundle_exists(bundle) => "there's already a bundle named {bundle}"
+      :no_planes => "a bundle needs at least one plane"
+      :in_a_bundle(file) => "{file} is in a bundle"
+      :listed_twice(file) => "{file} is listed twice"
+      :wrong_band_count(file) => "{file} doesn't have as many bands as its bundle"
+      :needs_differ_from_size(file) => "the needs of {file} don't add up to its size"
       :disk_full(missing) => "the disk is {missing.with_noun("block", "blocks")} short"
     }
   }
 }
 
 // A disk and the files on it.
-pub type Volume { disk: Disk, space: Space, files: Map<Text, File> }
+pub type Volume { disk: Disk, space: Space, files: Map<Text, File>, bundles: Map<Text, Bundle> }
 
 // A file's blocks are in ascending order, so that it can always be read in one forward pass.
-type File { size: Size, blocks: List<Address> }
+type File { size: Size, blocks: List<Address>, bundle: Text? = none }
 
 // Makes an empty volume. Its disk takes `block_size * block_count` bytes of memory.
 pub fn Volume.new(block_size: BlockSize, block_count: Size) -> Volume {
   require block_count <= Size.max_items() / block_size
 
-  Volume { disk: Disk(block_size, block_count), space: Space(block_count), files: Map() }
+  Volume {
+    disk: Disk(block_size, block_count),
+    space: Space(block_count),
+    files: Map(),
+    bundles: Map(),
+  }
 }
 
 pub fn Volume.block_size(self) -> BlockSize { @disk.block_size }
@@ -55,8 +81,15 @@ pub fn Volume.size_of(self, name: Str) -> Size fails Refusal { @file(name).size 
 // Returns where each of a file's blocks is on the disk.
 pub fn Volume.addresses_of(self, name: Str) -> List<Address> fails Refusal { @file(name).blocks }
 
-// Creates a file, or overwrites it.
+// Creates a file, or overwrites it. A file in a bundle keeps its place and its needs, so it has to
+// keep its size too.
 pub fn Volume.write(edit self, name: Str, bytes: [u8]) fails Refusal {
+  if @files.get(name) is some(file) and file.bundle is not none {
+    if bytes.size != file.size { fail :needs_differ_from_size(name) }
+    @disk.write_blocks(file.blocks, bytes)
+    return
+  }
+
   count = bytes.size.ceil_div(@disk.block_size)
   @check_room(count, @files.get(name)?.blocks.size else 0)
 
@@ -82,9 +115,12 @@ pub fn Volume.read_at(edit self, name: Str, offset: Size, edit out: [u8]) -> Siz
   size
 }
 
+// Refuses a file that's in a bundle, since its job would then print with an ink missing.
 pub fn Volume.remove(edit self, name: Str) fails Refusal {
-  file = @files.swap_remove(name) else fail :no_such_file(name)
+  file = @files.get(name) else fail :no_such_file(name)
+  if file.bundle is not none { fail :in_a_bundle(name) }
   @space.release(file.blocks)
+  @files.swap_remove(name)
 }
 
 fn Volume.file(self, name: Str) -> read File fails Refusal {

@@ -1,0 +1,26 @@
+// Helpers for the tests that use the package as a caller would.
+
+import weave { Plane, Volume }
+
+// Writes each text as a file that's named for its first letter, and has a band after each bar.
+pub fn write_planes(edit volume: Volume, texts: [Str]) -> List<Plane> {
+  for text in texts { volume.write(text[..1], text.replace("|", "")) }
+  texts.map(text => plane_of(text))
+}
+
+pub fn plane_of(text: Str) -> Plane {
+  Plane { file: text[..1], needs: text.split('|').map(band => band.size) }
+}
+
+// Draws the disk up to its last file, with the first letter of each block's file, or else a dot.
+pub fn picture(volume: Volume) -> Text {
+  var letters = List<u8>()
+  for name in volume.file_names() {
+    for address in volume.addresses_of(name) {
+      letters.grow_to(address + 1, '.')
+      letters[address] = name[0]
+    }
+  }
+
+  letters.utf8_lossy()
+}
