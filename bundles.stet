@@ -51,6 +51,14 @@ pub fn Volume.buffer_sizes(self, name: Str) -> List<Size> fails Refusal {
   smallest_buffers(bundle.job, bundle.layout.order())
 }
 
+// Reads a bundle in one forward pass, through buffers of exactly `buffer_sizes`, and calls `print`
+// with each band in turn. It stops at the first call that fails.
+pub fn Volume.stream<E>(edit self, name: Str, print: fn(Band) fails E) fails Refusal | E {
+  sizes = @buffer_sizes(name)
+  bundle = @bundles[name]
+  press.sweep(edit @disk, bundle.job, bundle.layout, sizes, print)
+}
+
 fn Volume.bundle(self, name: Str) -> read Bundle fails Refusal {
   from self
 

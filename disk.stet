@@ -38,6 +38,18 @@ pub fn Disk.read_block(edit self, address: Address, edit out: [u8], offset: Size
   out.copy_from(@bytes[start..start + out.size])
 }
 
+// Reads one block, and fills `first` and then `second` with its bytes.
+pub fn Disk.read_block_split(edit self, address: Address, edit first: [u8], edit second: [u8]) {
+  require first.size + second.size <= @block_size
+
+  @read_block(address, edit first)
+  start = address * @block_size + first.size
+  second.copy_from(@bytes[start..start + second.size])
+}
+
+// Lets a block go by under the head, which is quicker than seeking past it.
+pub fn Disk.pass_block(edit self, address: Address) { @go_to(address) }
+
 // Writes one block, and fills what `bytes` leaves of it with zeros.
 pub fn Disk.write_block(edit self, address: Address, bytes: [u8]) {
   require bytes.size <= @block_size

@@ -10,9 +10,11 @@ import ./disk { Disk }
 import ./job { Demand, Job }
 import ./layout { Layout }
 import ./order { fresh_order }
+import ./press
 import ./space { Space }
 
 pub type Address = disk.Address
+pub type Band = press.Band
 pub type BlockSize = disk.BlockSize
 pub type Meter = disk.Meter
 

@@ -24,3 +24,16 @@ pub fn picture(volume: Volume) -> Text {
 
   letters.utf8_lossy()
 }
+
+// Streams a bundle, and returns its planes with a bar between bands.
+pub fn streamed(edit volume: Volume, name: Str) -> List<Text> {
+  var texts = List.filled(volume.files_of(name).size, Text())
+  volume.stream(name, band => {
+    for plane, edit text in texts {
+      if band.number > 0 { text.add("|") }
+      text.add(band.plane(plane).utf8_lossy())
+    }
+  })
+
+  texts
+}
