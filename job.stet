@@ -21,9 +21,14 @@ pub fn Demand.of(needs: [Size], file_size: Size) -> Demand? {
   if total == file_size { Demand { offsets } } else { none }
 }
 
-pub fn Demand.band_count(self) -> Size { @offsets.size - 1 }
-
 pub fn Demand.file_size(self) -> Size { @offsets[@offsets.size - 1] }
+
+// Returns the band that uses the byte at `offset`.
+pub fn Demand.band_at(self, offset: Size) -> Size {
+  require offset < @file_size()
+
+  @offsets.partition_point(start => start <= offset) - 1
+}
 
 pub data Job { block_size: BlockSize, band_count: Size, planes: List<Demand> }
   where every demand in planes { demand.offsets.size == band_count + 1 }

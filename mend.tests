@@ -1,0 +1,72 @@
+import random
+import ./layout { Layout }
+import ./samples { SmallBand, SmallBlockSize, SmallNeed, can_print, job_of, needs_of }
+
+// Mends plane 1 of a bundle whose blocks are one byte each. A picture has a for plane 0, b for
+// plane 1, and a dot for a spare slot.
+fn redrawn(picture: Str, a_needs: [Size], b_needs: [Size], headroom: Size) -> Text {
+  require picture.count("a") == a_needs.sum(), picture.size >= a_needs.sum() + b_needs.sum()
+
+  before = picture.bytes.map(letter => "ab".bytes.find(letter).map(at => Size(at)))
+  pattern = mended(job_of(1, [a_needs, b_needs]), before, 1, headroom)
+  pattern.map(owner => if owner is some(plane) { "ab".bytes[plane] } else { '.' }).utf8_lossy()
+}
+
+test redrawn {
+  // The same needs, fewer, and more where there's a spare slot.
+  "ababab.", [1, 1, 1], [1, 1, 1], 0         => "ababa.b"
+  "ababab", [1, 1, 1], [1, 0, 1], 0          => "aba.ab"
+  "ab.abab", [1, 1, 1], [2, 1, 1], 0         => "abbabab"
+  // With headroom, plane a stays and b runs early or late. With none, a gives way up to the spare.
+  "ab.abab", [1, 1, 1], [1, 1, 2], 1         => "abbabab"
+  "abab.abab", [1, 1, 1, 1], [2, 1, 1, 1], 1 => "ababbabab"
+  "abab.abab", [1, 1, 1, 1], [2, 1, 1, 1], 0 => "abbababab"
+  // Plane b's last band needs a large buffer anyway, so it can all come early.
+  "ab.ababab", [1, 1, 1, 1], [0, 0, 0, 5], 0 => "abbababab"
+  // With no spare slot ahead, a moves back into one that's behind.
+  "a..aaab", [1, 1, 1, 1], [0, 1, 1, 1], 0   => "ababaab"
+}
+
+type Headroom = Int where 0 <= it <= 3
+
+// The old order is shuffled too, since earlier replacements may have left it in any state.
+test "a mended pattern has every block, and prints within its headroom" (
+  size: SmallBlockSize,
+  bands: List<(SmallBand, SmallNeed)>,
+  headroom: Headroom,
+  seed: u8,
+) {
+  changed = each(0..3)
+  var needs = needs_of(bands.map(band => band.0)), rng = random.new(seed)
+  var before = fresh_order(job_of(size, needs)).map(plane => some(plane))
+  if each(false, true) { rng.shuffle(edit before) }
+
+  needs[changed] = bands.map(band => Size(band.1))
+  job = job_of(size, needs)
+  slot_count = max(before.size, job.block_count()) + rng.below(4)
+  while before.size < slot_count { before.insert(rng.below(before.size + 1), none) }
+
+  pattern = mended(job, before, changed, headroom)
+  order = pattern.filter_map(owner => owner)
+  expect pattern.size == before.size and order.sorted() == fresh_order(job).sorted()
+  limits = smallest_buffers(job, fresh_order(job)).map(fresh => Size(fresh + headroom * size))
+  expect can_print(size, needs, order, limits)
+}
+
+test "a plane with the same needs moves nothing, and costs no buffer" (
+  size: SmallBlockSize,
+  bands: List<SmallBand>,
+  headroom: Headroom,
+) {
+  changed = each(0..3)
+  job = job_of(size, needs_of(bands))
+  order = fresh_order(job)
+  before = Layout.spread(order, List.filled_by(order.size * 4 / 3, at => Size(at))).pattern
+
+  pattern = mended(job, before, changed, headroom)
+  for slot, owner in before {
+    if owner is not none and owner != changed { expect pattern[slot] == owner }
+  }
+
+  expect smallest_buffers(job, pattern.filter_map(owner => owner)) == smallest_buffers(job, order)
+}
