@@ -93,8 +93,8 @@ fn with_spares(block_count: Size, spare_percent: SparePercent) -> Size {
   block_count + (block_count * spare_percent).ceil_div(100)
 }
 
-// Moves the blocks of a bundle's files to where its layout has them.
-fn Volume.move_into_layout(edit self, name: Str) {
+// Moves the blocks of a bundle's files to where its layout has them, and returns how many moved.
+fn Volume.move_into_layout(edit self, name: Str) -> ignorable Size {
   bundle = @bundles[name]
   var moves = Map<Address, Address>()
   for plane, targets in take bundle.layout.blocks_by_plane(bundle.files.size) {
@@ -106,5 +106,7 @@ fn Volume.move_into_layout(edit self, name: Str) {
     file.blocks = targets
   }
 
+  count = moves.size
   @disk.move_blocks(moves)
+  count
 }

@@ -48,3 +48,9 @@ pub fn Layout.spare_addresses(self) -> List<Address> {
 
   spares
 }
+
+// Adds spare slots at the end. Their addresses have to come after all the others.
+pub fn Layout.add_spares(edit self, addresses: [Address]) {
+  @addresses.extend(addresses)
+  @pattern.grow_by(addresses.size, none)
+}

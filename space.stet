@@ -38,6 +38,13 @@ pub fn Space.allocate(edit self, least: Size, most: Size) -> List<Address> {
   addresses
 }
 
+// Takes the adjacent free blocks that begin at `start`, up to `most` of them.
+pub fn Space.allocate_at(edit self, start: Address, most: Size) -> List<Address> {
+  addresses = List.filled_by(@free_run_size(start, most), index => Address(start + index))
+  @occupy(addresses)
+  addresses
+}
+
 pub fn Space.release(edit self, addresses: [Address]) {
   for address in addresses {
     if @is_free(address) { panic("a block was released twice") }

@@ -3,12 +3,13 @@
 
 pub module
 
-part bundles
+part bundles, reweaving
 
 import ./buffers { smallest_buffers }
 import ./disk { Disk }
 import ./job { Demand, Job }
 import ./layout { Layout }
+import ./mend { mended }
 import ./order { fresh_order }
 import ./press
 import ./space { Space }
@@ -26,6 +27,7 @@ pub type Refusal =
   | no_planes
   // Each of these holds the name of the file that's at fault.
   | in_a_bundle(Text)
+  | not_in_a_bundle(Text)
   | listed_twice(Text)
   | wrong_band_count(Text)
   | needs_differ_from_size(Text)
@@ -40,6 +42,7 @@ Refusal is Shown {
       :bundle_exists(bundle) => "there's already a bundle named {bundle}"
       :no_planes => "a bundle needs at least one plane"
       :in_a_bundle(file) => "{file} is in a bundle"
+      :not_in_a_bundle(file) => "{file} isn't in a bundle"
       :listed_twice(file) => "{file} is listed twice"
       :wrong_band_count(file) => "{file} doesn't have as many bands as its bundle"
       :needs_differ_from_size(file) => "the needs of {file} don't add up to its size"
@@ -84,7 +87,7 @@ pub fn Volume.size_of(self, name: Str) -> Size fails Refusal { @file(name).size 
 pub fn Volume.addresses_of(self, name: Str) -> List<Address> fails Refusal { @file(name).blocks }
 
 // Creates a file, or overwrites it. A file in a bundle keeps its place and its needs, so it has to
-// keep its size too.
+// keep its size too. To change those, use `replace_plane`.
 pub fn Volume.write(edit self, name: Str, bytes: [u8]) fails Refusal {
   if @files.get(name) is some(file) and file.bundle is not none {
     if bytes.size != file.size { fail :needs_differ_from_size(name) }

@@ -37,3 +37,7 @@ pub fn streamed(edit volume: Volume, name: Str) -> List<Text> {
 
   texts
 }
+
+pub fn replace_with(edit volume: Volume, text: Str, headroom: Size = 4) -> Size {
+  volume.replace_plane(plane_of(text), text.replace("|", ""), headroom)
+}

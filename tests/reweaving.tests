@@ -1,0 +1,66 @@
+import weave { Plane, Volume }
+import ./shop { picture, plane_of, replace_with, streamed, write_planes }
+
+fn woven(block_count: Size, spare_percent: Int) -> Volume {
+  var volume = Volume(1, block_count)
+  volume.weave("page", write_planes(edit volume, ["c|1|2|3", "k|A|B|C"]), spare_percent)
+  volume
+}
+
+test "a plane that grows takes a spare block, and the other stays where it is" {
+  var volume = woven(10, 25)
+  expect picture(volume) == "ckck.ckck"
+  volume.reset_meter()
+  expect replace_with(edit volume, "k|WX|Y|Z") == 0
+  expect picture(volume) == "ckckkckc.k"
+  expect volume.meter().blocks_read == 0 and volume.meter().blocks_written == 5
+  expect streamed(edit volume, "page") == ["c|1|2|3", "k|WX|Y|Z"]
+}
+
+test "with no headroom, the other plane gives way, but only as far as the next spare block" {
+  var volume = woven(10, 25)
+  expect replace_with(edit volume, "kW|X|Y|Z", headroom: 0) == 1
+  expect picture(volume) == "ckkckckc.k" and volume.buffer_sizes("page") == [1, 2]
+  expect streamed(edit volume, "page") == ["c|1|2|3", "kW|X|Y|Z"]
+}
+
+test "a bundle grows into the free blocks just after it" {
+  var volume = woven(20, 0)
+  expect replace_with(edit volume, "k|A|B|CDE") == 0
+  expect picture(volume) == "ckckckckkk" and volume.free_blocks() == 10
+}
+
+test "a bundle that's hemmed in is woven afresh where there's room" {
+  var volume = woven(20, 0)
+  volume.write("x", "x")
+  expect replace_with(edit volume, "k|AA|B|C") == 4
+  expect picture(volume) == "........xckckkckck" and volume.free_blocks() == 10
+  expect streamed(edit volume, "page") == ["c|1|2|3", "k|AA|B|C"]
+}
+
+test "a fresh weave undoes the drift, and frees what a shrunken plane left" {
+  var volume = woven(9, 0)
+  expect replace_with(edit volume, "kA|B|C|D", headroom: Size.largest()) == 0
+  expect picture(volume) == "ckckckckk" and volume.buffer_sizes("page") == [2, 2]
+  expect volume.reweave("page") == 6
+  expect picture(volume) == "ckkckckck" and volume.buffer_sizes("page") == [1, 2]
+
+  _ = replace_with(edit volume, "k|||")
+  expect volume.free_blocks() == 0
+  volume.reweave("page")
+  expect picture(volume) == "ckccc" and volume.free_blocks() == 4
+}
+
+test "a replacement that's refused changes nothing" {
+  var volume = woven(11, 25)
+  volume.write("x", "x")
+  before = volume
+
+  expect replace_with(edit volume, "kkkkk|A|B|C") fails :disk_full(2)
+  expect replace_with(edit volume, "k|A") fails :wrong_band_count("k")
+  expect replace_with(edit volume, "x") fails :not_in_a_bundle("x")
+  expect replace_with(edit volume, "y") fails :no_such_file("y")
+  expect volume.replace_plane(plane_of("k|A|B|C"), "kAB") fails :needs_differ_from_size("k")
+  expect volume.reweave("other") fails :no_such_bundle("other")
+  expect volume == before
+}
