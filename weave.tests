@@ -3,6 +3,7 @@ test "a file reads back exactly, whatever its size" (bytes: List<u8>) {
   var volume = Volume(block_size, bytes.size)
   volume.write("a", bytes)
   expect volume.read("a") == bytes and volume.size_of("a") == bytes.size
+  expect volume.block_size() == block_size
   expect volume.free_blocks() == bytes.size - bytes.size.ceil_div(block_size)
 }
 
@@ -39,5 +40,9 @@ test "a write that doesn't fit leaves the old file" {
 test "a missing file is refused" {
   var volume = Volume(2, 2)
   expect volume.read("a") fails :no_such_file("a")
+  var out = [u8(0)]
+  expect volume.read_at("a", 0, edit out) fails :no_such_file("a")
   expect volume.remove("a") fails :no_such_file("a")
 }
+
+expect "{Refusal.disk_full(1)}" == "the disk is 1 block short"

@@ -64,3 +64,11 @@ test "a replacement that's refused changes nothing" {
   expect volume.reweave("other") fails :no_such_bundle("other")
   expect volume == before
 }
+
+test "a blank page can be given ink" {
+  var volume = Volume(1, 9)
+  volume.write("k", "")
+  volume.weave("page", [Plane { file: "k", needs: [0, 0] }])
+  expect replace_with(edit volume, "k|AB") == 0
+  expect streamed(edit volume, "page") == ["k|AB"]
+}
