@@ -15,6 +15,8 @@ pub fn Volume.replace_plane(
   name = @file(plane.file).bundle else fail :not_in_a_bundle(plane.file)
   number = @bundles[name].files.find(plane.file) else panic("a bundle lists each of its files")
   var job = copy @bundles[name].job
+
+  // allow(slow-guard): It looks at each plane once, and not at its bands.
   job.planes[number] = checked_demand(plane, bytes.size, job.band_count)
   @check_room(job.block_count(), @bundles[name].layout.addresses.size)
 
