@@ -96,17 +96,16 @@ fn with_spares(block_count: Size, spare_percent: SparePercent) -> Size {
 // Moves the blocks of a bundle's files to where its layout has them, and returns how many moved.
 fn Volume.move_into_layout(edit self, name: Str) -> ignorable Size {
   bundle = @bundles[name]
-  var moves = Map<Address, Address>()
+  var moves = List<Move>()
   for plane, targets in take bundle.layout.blocks_by_plane(bundle.files.size) {
     edit file = @files[bundle.files[plane]]
     for index, source in file.blocks {
-      if source != targets[index] { moves[source] = targets[index] }
+      if source != targets[index] { moves.push(Move { source, target: targets[index] }) }
     }
 
     file.blocks = targets
   }
 
-  count = moves.size
   @disk.move_blocks(moves)
-  count
+  moves.size
 }

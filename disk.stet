@@ -15,6 +15,8 @@ pub data Meter {
   backward_seeks: Int = 0,
 }
 
+pub data Move { source: Address, target: Address }
+
 pub type Disk {
   pub readonly block_size: BlockSize,
   pub readonly block_count: Size,
@@ -83,17 +85,16 @@ pub fn Disk.write_blocks(edit self, addresses: [Address], bytes: [u8]) {
   }
 }
 
-// Moves each block from its key to its value, as if all moved at once. The values have to differ
-// from each other. It needs no free blocks: before it overwrites a block that has yet to move, it
-// picks that one up, and moves it next.
-pub fn Disk.move_blocks(edit self, take moves: Map<Address, Address>) {
+// Makes these moves as if all at once. No two may share a source, or a target. It needs no free
+// blocks: before it overwrites a block that has yet to move, it picks that one up, and moves it
+// next.
+pub fn Disk.move_blocks(edit self, moves: [Move]) {
+  var pending = Pending(moves)
   var carried = List.filled(@block_size, u8(0)), displaced = List.filled(@block_size, u8(0))
-  for source in moves.keys() {
-    var target = moves.swap_remove(source) else continue
-    @read_block(source, edit carried)
-    while moves.swap_remove(target) is some(next_target) {
-      decreases moves.size
-
+  for move in moves {
+    var target = pending.remove(move.source) else continue
+    @read_block(move.source, edit carried)
+    while pending.remove(target) is some(next_target) {
       @read_block(target, edit displaced)
       @write_block(target, carried)
       swap(edit carried, edit displaced)
@@ -117,4 +118,23 @@ fn Disk.go_to(edit self, address: Address) {
   }
 
   @head = address + 1
+}
+
+// The moves that have yet to be made. It has a target for each block from `first` on, which is the
+// block itself if it's staying. That's much faster than a hash table, as the sources lie close
+// together.
+type Pending { first: Address, targets: List<Address> }
+
+fn Pending.new(moves: [Move]) -> Pending {
+  first = moves.min_by(move => move.source)?.source else return Pending { first: 0, targets: [] }
+  last = moves.max_by(move => move.source)?.source else first
+  var targets = List.filled_by(last - first + 1, index => Address(first + index))
+  for move in moves { targets[move.source - first] = move.target }
+  Pending { first, targets }
+}
+
+// Returns where a block has to go, or none if it's staying or has already been picked up.
+fn Pending.remove(edit self, source: Address) -> Address? {
+  edit target = try @targets.get(source - @first)
+  if target == source { none } else { replace(edit target, source) }
 }

@@ -36,7 +36,13 @@ test "moves may form chains and cycles, and each costs one read and one write" (
   for index in 0..count { expected[targets[index]] = u8(sources[index]) }
 
   disk.reset_meter()
-  disk.move_blocks(Map.of_pairs(List.filled_by(count, index => (sources[index], targets[index]))))
+  disk.move_blocks(List.filled_by(count, index => Move {
+    source: sources[index],
+    target: targets[index],
+  }))
+
   expect disk.bytes == expected
-  expect disk.meter.blocks_read == count and disk.meter.blocks_written == count
+  var moved = 0
+  for index in 0..count { moved += Int(sources[index] != targets[index]) }
+  expect disk.meter.blocks_read == moved and disk.meter.blocks_written == moved
 }

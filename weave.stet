@@ -6,7 +6,7 @@ pub module
 part bundles, reweaving
 
 import ./buffers { smallest_buffers }
-import ./disk { Disk }
+import ./disk { Disk, Move }
 import ./job { Demand, Job }
 import ./layout { Layout }
 import ./mend { mended }
