@@ -11,8 +11,18 @@ pub type Demand { pub readonly offsets: List<Size> }
 
 // Returns none unless the needs add up to `file_size`.
 pub fn Demand.of(needs: [Size], file_size: Size) -> Demand? {
+  claim (result is not none) == (needs.sum() == file_size)
+  claim if result is some(demand) {
+    demand.offsets.size == needs.size + 1
+      and every band, need in needs { demand.offsets[band + 1] - demand.offsets[band] == need }
+  }
+
   var offsets: List<Size> = [0], total: Size = 0
-  for need in needs {
+  for done, need in needs {
+    invariant offsets.size == done + 1 and offsets[0] == 0 and offsets[done] == total
+    invariant total == needs[..done].sum() and offsets.is_sorted()
+    invariant every band in 0..done { offsets[band + 1] - offsets[band] == needs[band] }
+
     if need > file_size - total { return none }
     total += need
     offsets.push(total)
