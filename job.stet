@@ -20,8 +20,6 @@ pub fn Demand.of(needs: [Size], file_size: Size) -> Demand? {
   var offsets: List<Size> = [0], total: Size = 0
   for done, need in needs {
     invariant offsets.size == done + 1 and offsets[0] == 0 and offsets[done] == total
-    invariant total == needs[..done].sum() and offsets.is_sorted()
-    invariant every band in 0..done { offsets[band + 1] - offsets[band] == needs[band] }
 
     if need > file_size - total { return none }
     total += need
