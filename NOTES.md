@@ -11,3 +11,13 @@
 4. No reported buffer could be one byte smaller for that order.
 5. Replacing a plane never starves the press: no buffer ends up more than the headroom above what a fresh weave needs.
 6. A call that's refused changes nothing, and no block is ever lost or given to two files.
+
+## Other rules
+- A buffer takes whole blocks, except that a file's last block counts only for the bytes that it has. A band's bytes are freed when it's printed, and the press reads nothing while it prints.
+- Blocks that are first needed by the same band go in the order that their planes were listed.
+- A bundle has at least one plane. Its planes all list the same number of bands, and each one's needs add up to its file's size. A need may be 0, and a file may be empty.
+- A file is in at most one bundle. Files and bundles have separate names, and any text is a name.
+- A file in a bundle can't be removed until the bundle is ended, since its job would print with an ink missing. `write` can overwrite it only with as many bytes.
+- Spare blocks belong to their bundle, and don't count as free. So do the blocks that a shrunken plane leaves, until the bundle is woven afresh or ended.
+- On a crowded disk, a weave gets fewer spare blocks than were asked for. If no free stretch is long enough, it uses the fewest that are, and a stream seeks forward between them.
+- The head glides over a spare block, which counts as neither a read nor a seek.

@@ -3,9 +3,10 @@
 part of weave
 
 // Gives a file in a bundle new bytes and new needs, and returns how many blocks of the other planes
-// had to move. They give way only where a buffer would otherwise be over `headroom` blocks larger
-// than in a fresh weave. But a bundle that outgrows its spare blocks, and the free ones just after
-// it, is woven afresh. The buffer sizes may change either way, so ask for them again.
+// had to move. They give way as the new plane runs out of room, so that no buffer ends up over
+// `headroom` blocks larger than in a fresh weave. A bundle that outgrows its spare blocks, and the
+// free ones just after it, is woven afresh. The buffer sizes may change either way, so ask for them
+// again.
 pub fn Volume.replace_plane(
   edit self,
   plane: Plane,
