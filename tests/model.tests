@@ -1,34 +1,53 @@
 // Makes random calls on a crowded volume and on a plain model, and checks every rule after each
-// one.
+// one. The model says beforehand why each call could be refused, so a call has to succeed if
+// there's no such reason, and to give one of them if there is.
 
 import random
 import weave { Plane, Refusal, Volume }
 import ../samples { are_smallest, band_of_byte }
 
-const band_count = 5
-const file_names: List<Text> = ["c", "m", "y", "k", "x"]
+const file_names: List<Text> = ["c", "m", "y", "k", ""]
+
+// One of these is a file's name too.
+const bundle_names: List<Text> = ["page", "k"]
 
 data ModelFile { bytes: List<u8>, needs: List<Size>, bundle: Text? }
+
+// `slots` counts the blocks of its files, and its spare ones.
+data ModelBundle { files: List<Text>, spare_percent: Int, slots: Int }
 
 type Shop {
   volume: Volume,
   block_size: Int,
   block_count: Int,
+  band_count: Int,
+  // A band usually needs less than this of a plane.
+  large_need: Int,
   rng: random.Rng,
   files: Map<Text, ModelFile> = Map(),
-  bundles: Map<Text, List<Text>> = Map(),
+  bundles: Map<Text, ModelBundle> = Map(),
 }
 
-type BlockSize = Int where 1 <= it <= 4
-
-test "the rules hold after any calls" (seed: u32, block_size: BlockSize) {
+test "the rules hold after any calls" (seed: u32) {
   set_time_limit(120s)
   var rng = random.new(seed)
-  block_count = (40 + rng.below(120)) / block_size
-  var shop = Shop { volume: Volume(block_size, block_count), block_size, block_count, rng }
+  block_size = [1, 2, 3, 4, 7, 16, 64][rng.below(7)]
+  band_count = [0, 1, 2, 5, 5, 9, 14][rng.below(7)]
+
+  // A block may last for several bands, or a band may take several blocks.
+  large_need = 2 + rng.below(min(4 * block_size + 8, 40))
+  block_count = (band_count * large_need / 2).ceil_div(block_size) * (15 + rng.below(45)) / 10
+  var shop = Shop {
+    volume: Volume(block_size, block_count),
+    block_size,
+    block_count,
+    band_count,
+    large_need,
+    rng,
+  }
+
   for _ in 0..60 {
-    before = shop.volume
-    shop.take_step() catch _ { expect shop.volume == before }
+    shop.take_step()
     shop.check_files()
     for name in shop.bundles.keys() { shop.check_bundle(name) }
   }
@@ -38,128 +57,256 @@ test "the rules hold after any calls" (seed: u32, block_size: BlockSize) {
   expect shop.volume.free_blocks() == block_count
 }
 
-fn Shop.take_step(edit self) fails Refusal {
+fn Shop.take_step(edit self) {
   name = file_names[@rng.below(file_names.size)]
-  bundle = if @rng.below(2) == 0 { "front" } else { "back" }
-  match @rng.below(12) {
+  bundle = bundle_names[@rng.below(bundle_names.size)]
+  match @rng.below(14) {
     0..=2 => @write(name)
-    3 => {
-      @volume.remove(name)
-      @files.swap_remove(name)
-    }
-    4 | 5 => @weave(bundle)
-    6 => {
-      @volume.unbundle(bundle)
-      for file in @bundles[bundle] { @files[file].bundle = none }
-      @bundles.swap_remove(bundle)
-    }
-    7 => {
-      @volume.reweave(bundle)
-      @check_fresh(bundle)
-    }
+    3 => @remove(name)
+    4..=6 => @weave(bundle)
+    7 => @unbundle(bundle)
+    8 => @reweave(bundle)
     else => @replace(name)
   }
 }
 
-fn Shop.random_file(edit self, name: Str) -> ModelFile {
-  needs = List.filled_by(band_count, _ => Size(max(@rng.below(14) - 3, 0)))
-  bytes = List.filled_by(needs.sum(), _ => u8(@rng.below(256)))
-  ModelFile { bytes, needs, bundle: @files.get(name)?.bundle }
-}
-
-fn Shop.write(edit self, name: Str) fails Refusal {
-  var file = @random_file(name)
-  @volume.write(name, file.bytes)
-  if file.bundle is not none { file.needs = @files[name].needs }
-  @files[name] = file
-}
-
-fn Shop.weave(edit self, bundle: Str) fails Refusal {
-  var names = @files.filter((_, file) => file.bundle is none).keys()
-  @rng.shuffle(edit names)
-  names.truncate(1 + @rng.below(4))
-  planes = names.map(name => Plane { file: name, needs: @files[name].needs })
-  @volume.weave(bundle, planes, @rng.below(3) * 20) catch e {
-    expect names.is_empty() or @bundles.has(bundle)
-    fail e
-  }
-
-  for name in names { @files[name].bundle = bundle }
-  @bundles[bundle] = names
-  @check_fresh(bundle)
-}
-
-fn Shop.replace(edit self, name: Str) fails Refusal {
-  file = @random_file(name)
-  headroom = @rng.below(3)
+// Makes a call, and returns whether it succeeded.
+fn Shop.attempt(edit self, reasons: [Refusal], call: fn(edit Volume) fails Refusal) -> Bool {
   before = @volume
-  moved = @volume.replace_plane(
-    Plane { file: name, needs: file.needs },
-    file.bytes,
-    headroom,
-  ) catch e {
-    // Only a plane that's grown by more than all the free blocks may be refused.
-    expect file.bundle is none
-      or file.bytes.size.ceil_div(@block_size) - before.addresses_of(name).size
-        > before.free_blocks()
-    fail e
+  call(edit @volume) catch refusal {
+    expect reasons.has(refusal)
+    expect @volume == before
+    return false
   }
 
+  expect reasons == []
+  true
+}
+
+fn Shop.blocks_for(self, bytes: [u8]) -> Int { bytes.size.ceil_div(@block_size) }
+
+fn Shop.blocks_of(self, files: [Text]) -> Int { files.sum(name => @blocks_for(@files[name].bytes)) }
+
+fn Shop.free_blocks(self) -> Int {
+  loose = @files.filter((_, file) => file.bundle is none).keys()
+  @block_count - @blocks_of(loose) - @bundles.values().sum(bundle => bundle.slots)
+}
+
+fn Shop.random_bytes(edit self, size: Int) -> List<u8> {
+  List.filled_by(size, _ => u8(@rng.below(256)))
+}
+
+// Now and then, a file has one band more than the others.
+fn Shop.random_file(edit self, name: Str) -> ModelFile {
+  band_count = @band_count + Int(@rng.below(12) == 0)
+  needs = List.filled_by(band_count, _ => {
+    Size(if @rng.below(4) == 0 { 0 } else { @rng.below(@large_need + 1) })
+  })
+
+  ModelFile { bytes: @random_bytes(needs.sum()), needs, bundle: @files.get(name)?.bundle }
+}
+
+fn Shop.write(edit self, name: Str) {
+  var file = @random_file(name), reasons = List<Refusal>()
+  if file.bundle is not none {
+    file.needs = @files[name].needs
+    if @rng.below(2) == 0 { file.bytes = @random_bytes(file.needs.sum()) }
+    if file.bytes.size != file.needs.sum() { reasons.push(:needs_differ_from_size(name)) }
+  } else {
+    reused = if @files.has(name) { @blocks_for(@files[name].bytes) } else { 0 }
+    missing = @blocks_for(file.bytes) - reused - @free_blocks()
+    if missing > 0 { reasons.push(:disk_full(missing)) }
+  }
+
+  if @attempt(reasons, (edit volume) => volume.write(name, file.bytes)) { @files[name] = file }
+}
+
+fn Shop.remove(edit self, name: Str) {
+  var reasons = List<Refusal>()
+  if not @files.has(name) { reasons.push(:no_such_file(name)) }
+  if @files.get(name)?.bundle is not none { reasons.push(:in_a_bundle(name)) }
+  if @attempt(reasons, (edit volume) => volume.remove(name)) { @files.swap_remove(name) }
+}
+
+// Most of these are loose files with their own needs.
+fn Shop.random_planes(edit self) -> List<Plane> {
+  var names = @files.filter((_, file) => file.bundle is none).keys()
+  if @rng.below(6) == 0 { names.push(file_names[@rng.below(file_names.size)]) }
+  @rng.shuffle(edit names)
+  names.truncate(1 + @rng.below(5))
+  var planes = names.map(name => Plane { file: name, needs: @files.get(name)?.needs else [] })
+  for edit plane in planes {
+    if @rng.below(30) == 0 and not plane.needs.is_empty() { plane.needs[0] += 1 }
+  }
+
+  planes
+}
+
+fn Shop.weave(edit self, name: Str) {
+  planes = @random_planes()
+  spare_percent = [0, 5, 20, 40, 100][@rng.below(5)]
+  files = planes.map(plane => plane.file)
+
+  var reasons = List<Refusal>()
+  if @bundles.has(name) { reasons.push(:bundle_exists(name)) }
+  if planes.is_empty() { reasons.push(:no_planes) }
+  for plane in planes {
+    file = @files.get(plane.file) else {
+      reasons.push(:no_such_file(plane.file))
+      continue
+    }
+
+    if file.bundle is not none { reasons.push(:in_a_bundle(plane.file)) }
+    if files.count(each => each == plane.file) > 1 { reasons.push(:listed_twice(plane.file)) }
+    if plane.needs.size != planes[0].needs.size { reasons.push(:wrong_band_count(plane.file)) }
+    if plane.needs.sum() != file.bytes.size { reasons.push(:needs_differ_from_size(plane.file)) }
+  }
+
+  if not @attempt(reasons, (edit volume) => volume.weave(name, planes, spare_percent)) { return }
+  for file in files { @files[file].bundle = name }
+  @bundles[name] = ModelBundle { files, spare_percent, slots: 0 }
+  @check_fresh(name)
+}
+
+fn Shop.unless_bundle(self, name: Str) -> List<Refusal> {
+  if @bundles.has(name) { [] } else { [:no_such_bundle(name)] }
+}
+
+fn Shop.unbundle(edit self, name: Str) {
+  before = @volume
+  if not @attempt(@unless_bundle(name), (edit volume) => volume.unbundle(name)) { return }
+  for file in @bundles[name].files { @files[file].bundle = none }
+  @bundles.swap_remove(name)
+  expect @moved_since(before, @files.keys()) == 0
+}
+
+fn Shop.reweave(edit self, name: Str) {
+  before = @volume
+  var moved = 0
+  if not @attempt(@unless_bundle(name), (edit volume) => { moved = volume.reweave(name) }) {
+    return
+  }
+
+  expect moved == @moved_since(before, @bundles[name].files)
+  expect moved == @moved_since(before, @files.keys())
+  @check_fresh(name)
+}
+
+fn Shop.replace(edit self, name: Str) {
+  var file = @random_file(name), reasons = List<Refusal>()
+  if @rng.below(20) == 0 { file.bytes.push(0) }
+  if not @files.has(name) {
+    reasons.push(:no_such_file(name))
+  } else if file.bundle is some(bundle) {
+    if file.needs.size != @files[name].needs.size { reasons.push(:wrong_band_count(name)) }
+    if file.needs.sum() != file.bytes.size { reasons.push(:needs_differ_from_size(name)) }
+    spares = @bundles[bundle].slots - @blocks_of(@bundles[bundle].files)
+    missing = @blocks_for(file.bytes) - @blocks_for(@files[name].bytes) - spares - @free_blocks()
+    if missing > 0 { reasons.push(:disk_full(missing)) }
+  } else {
+    reasons.push(:not_in_a_bundle(name))
+  }
+
+  headroom = @rng.below(4)
+  plane = Plane { file: name, needs: file.needs }
+  before = @volume
+  var moved = 0
+  is_done = @attempt(reasons, (edit volume) => {
+    moved = volume.replace_plane(plane, file.bytes, headroom)
+  })
+
+  if not is_done { return }
   @files[name] = file
   bundle = file.bundle else panic("only a file in a bundle can be replaced")
-  var changes = 0
-  for other in @files.keys().filter(other => other != name) {
-    now = @volume.addresses_of(other)
-    for index, address in before.addresses_of(other) { changes += Int(now[index] != address) }
-  }
+  expect moved == @moved_since(before, @bundles[bundle].files.filter(other => other != name))
+  expect moved == @moved_since(before, @files.keys().filter(other => other != name))
 
-  expect moved == changes
+  // It keeps the slots that it had, and only takes more to make up its share of spare ones.
+  slots_before = @bundles[bundle].slots
+  @count_slots(bundle)
+  expect slots_before <= @bundles[bundle].slots <= max(slots_before, @share_of_slots(bundle))
 
   var fresh = copy @volume
   fresh.reweave(bundle)
-  for plane, size in @volume.buffer_sizes(bundle) {
-    expect size <= fresh.buffer_sizes(bundle)[plane] + headroom * @block_size
+  for number, size in @volume.buffer_sizes(bundle) {
+    expect size <= fresh.buffer_sizes(bundle)[number] + headroom * @block_size
   }
+}
+
+// Counts the blocks of these files that aren't where they were.
+fn Shop.moved_since(self, before: Volume, files: [Text]) -> Int {
+  var moved = 0
+  for file in files {
+    now = @volume.addresses_of(file)
+    for index, address in before.addresses_of(file) { moved += Int(now[index] != address) }
+  }
+
+  moved
+}
+
+// The volume chooses how many spare blocks a bundle gets, so the model learns it from what's free.
+fn Shop.count_slots(edit self, name: Str) {
+  taken = @free_blocks() - @volume.free_blocks()
+  @bundles[name].slots += taken
+  expect @bundles[name].slots >= @blocks_of(@bundles[name].files)
+}
+
+fn Shop.share_of_slots(self, name: Str) -> Int {
+  (@blocks_of(@bundles[name].files) * (100 + @bundles[name].spare_percent)).ceil_div(100)
 }
 
 fn Shop.check_files(edit self) {
   expect @volume.file_names() == @files.keys().sorted()
   expect @volume.bundle_names() == @bundles.keys().sorted()
-  for name, file in @files { expect @volume.read(name) == file.bytes }
+  expect @volume.free_blocks() == @free_blocks()
+  for name, file in @files {
+    expect @volume.read(name) == file.bytes and @volume.size_of(name) == file.bytes.size
+
+    // This may start or end past the file's end, and has to leave the rest of `out` alone.
+    offset = @rng.below(file.bytes.size + 3)
+    var out = List.filled(@rng.below(file.bytes.size + 3), u8(7))
+    part = file.bytes[min(offset, file.bytes.size)..].first_items(out.size)
+    expect @volume.read_at(name, offset, edit out) == part.size
+    expect out[..part.size] == part and out[part.size..].all(byte => byte == 7)
+  }
 
   addresses = @files.keys().flat_map(name => @volume.addresses_of(name))
-  expect Set.of(addresses).size == addresses.size
-  expect addresses.size + @volume.free_blocks() <= @block_count
+  expect Set.of(addresses).size == addresses.size and addresses.size == @blocks_of(@files.keys())
 }
 
-fn Shop.check_bundle(edit self, bundle: Str) {
-  files = @bundles[bundle].map(name => @files[name])
+fn Shop.check_bundle(edit self, name: Str) {
+  expect @volume.files_of(name) == @bundles[name].files
+  files = @bundles[name].files.map(file => @files[file])
   needs = files.map(file => file.needs)
-  order = @blocks_on_disk(bundle).map(block => block.plane)
-  expect are_smallest(@block_size, needs, order, @volume.buffer_sizes(bundle))
+  order = @blocks_on_disk(name).map(block => block.plane)
+  expect are_smallest(@block_size, needs, order, @volume.buffer_sizes(name))
 
-  var printed = List.filled(files.size, List<u8>())
+  var printed = List.filled(files.size, List<u8>()), band_count = 0
   @volume.reset_meter()
-  @volume.stream(bundle, band => {
+  @volume.stream(name, band => {
+    expect band.number == band_count and band.plane_count() == files.size
+    band_count += 1
     for plane in 0..band.plane_count() {
       expect band.plane(plane).size == needs[plane][band.number]
       printed[plane].extend(band.plane(plane))
     }
   })
 
-  expect printed == files.map(file => file.bytes)
+  expect printed == files.map(file => file.bytes) and band_count == needs[0].size
   expect @volume.meter().backward_seeks == 0 and @volume.meter().blocks_read == order.size
 }
 
-fn Shop.check_fresh(self, bundle: Str) {
-  expect @blocks_on_disk(bundle).is_sorted_by(block => block.first_need)
+fn Shop.check_fresh(edit self, name: Str) {
+  expect @blocks_on_disk(name).is_sorted_by(block => (block.first_need, block.plane))
+  @count_slots(name)
+  expect @bundles[name].slots <= @share_of_slots(name)
 }
 
 data Block { address: Int, plane: Size, first_need: Int }
 
 fn Shop.blocks_on_disk(self, bundle: Str) -> List<Block> {
   var blocks = List<Block>()
-  for plane, name in @bundles[bundle] {
+  for plane, name in @bundles[bundle].files {
     addresses = @volume.addresses_of(name) catch _ { panic("the model has this file") }
     expect addresses.is_sorted()
     for index, address in addresses {
