@@ -3,13 +3,17 @@ import ./layout { Layout }
 import ./samples { SmallBand, SmallBlockSize, SmallNeed, can_print, job_of, needs_of }
 
 // Mends plane 1 of a bundle whose blocks are one byte each. A picture has a for plane 0, b for
-// plane 1, and a dot for a spare slot.
+// plane 1 and so on, and a dot for a spare slot.
+fn mended_picture(picture: Str, needs: [List<Size>], headroom: Size) -> Text {
+  before = picture.bytes.map(letter => "abc".bytes.find(letter).map(at => Size(at)))
+  pattern = mended(job_of(1, needs), before, 1, headroom)
+  pattern.map(owner => if owner is some(plane) { "abc".bytes[plane] } else { '.' }).utf8_lossy()
+}
+
 fn redrawn(picture: Str, a_needs: [Size], b_needs: [Size], headroom: Size) -> Text {
   require picture.count("a") == a_needs.sum(), picture.size >= a_needs.sum() + b_needs.sum()
 
-  before = picture.bytes.map(letter => "ab".bytes.find(letter).map(at => Size(at)))
-  pattern = mended(job_of(1, [a_needs, b_needs]), before, 1, headroom)
-  pattern.map(owner => if owner is some(plane) { "ab".bytes[plane] } else { '.' }).utf8_lossy()
+  mended_picture(picture, [a_needs, b_needs], headroom)
 }
 
 test redrawn {
@@ -25,6 +29,13 @@ test redrawn {
   "ab.ababab", [1, 1, 1, 1], [0, 0, 0, 5], 0 => "abbababab"
   // With no spare slot ahead, a moves back into one that's behind.
   "a..aaab", [1, 1, 1, 1], [0, 1, 1, 1], 0   => "ababaab"
+}
+
+// In both, b is behind, and gets the slots ahead of a block that the last band needs. Giving that
+// block one of them would make its buffer larger, whichever plane is listed first.
+test "a slot that two planes could have goes to the block that's due first" {
+  expect mended_picture("abbacabbc..", [[1, 1, 1], [3, 2, 0], [0, 1, 1]], 1) == "abbacbbbca."
+  expect mended_picture("cbbcacbba..", [[0, 1, 1], [3, 2, 0], [1, 1, 1]], 1) == "cbbcabbbac."
 }
 
 type Headroom = Int where 0 <= it <= 3

@@ -209,6 +209,7 @@ fn Shop.replace(edit self, name: Str) {
 
   headroom = @rng.below(4)
   plane = Plane { file: name, needs: file.needs }
+  @volume.reset_meter()
   before = @volume
   var moved = 0
   is_done = @attempt(reasons, (edit volume) => {
@@ -220,6 +221,8 @@ fn Shop.replace(edit self, name: Str) {
   bundle = file.bundle else panic("only a file in a bundle can be replaced")
   expect moved == @moved_since(before, @bundles[bundle].files.filter(other => other != name))
   expect moved == @moved_since(before, @files.keys().filter(other => other != name))
+  expect @volume.meter().blocks_read == moved
+  expect @volume.meter().blocks_written == moved + @blocks_for(file.bytes)
 
   // It keeps the slots that it had, and only takes more to make up its share of spare ones.
   slots_before = @bundles[bundle].slots

@@ -1,0 +1,80 @@
+// Edits a few bands of a long page, and checks how far the other planes are disturbed.
+
+import random
+import weave { Plane, Volume }
+
+const block_size = 16
+const band_count = 300
+
+// A fresh weave has a spare block after every 20 others.
+const slots_per_spare = 21
+
+// Weaves four planes at random rates, which are steady or not. The bundle starts at block 0, and
+// can't grow.
+fn long_page(edit rng: random.Rng) -> (Volume, List<Plane>) {
+  var volume = Volume(block_size, band_count * 40), planes = List<Plane>()
+  is_steady = rng.below(2) == 0
+  for file in ["c", "m", "y", "k"] {
+    rate = 5 + rng.below(50)
+    needs =
+      List.filled_by(band_count, _ => Size(if is_steady { rate } else { rng.below(2 * rate) }))
+    planes.push(Plane { file, needs })
+    volume.write(file, List.filled(needs.sum(), u8(0)))
+  }
+
+  volume.weave("page", planes)
+  volume.write("x", "This keeps the bundle from growing.")
+  (volume, planes)
+}
+
+// Returns roughly where a fresh weave has the first block of a band.
+fn address_of_band(planes: [Plane], band: Int) -> Int {
+  planes.sum(plane => plane.needs[..band].sum().ceil_div(block_size)) * slots_per_spare / 20
+}
+
+// Replaces a plane, and returns where the blocks of the others that moved used to be.
+fn disturbed_by(edit volume: Volume, plane: Plane, headroom: Size) -> List<Int> {
+  before = volume
+  volume.replace_plane(plane, List.filled(plane.needs.sum(), u8(1)), headroom)
+  var addresses = List<Int>()
+  for file in volume.files_of("page").filter(file => file != plane.file) {
+    now = volume.addresses_of(file)
+    for index, address in before.addresses_of(file) {
+      if now[index] != address { addresses.push(address) }
+    }
+  }
+
+  addresses
+}
+
+test "an edit disturbs no more of the bundle than it takes to find spare blocks" (seed: u32) {
+  var rng = random.new(seed)
+  var (volume, planes) = long_page(edit rng)
+  var plane = copy planes[rng.below(4)], growth = 0
+  headroom = rng.below(5)
+  first = rng.below(band_count - 10)
+  end = first + 1 + rng.below(10)
+  for edit need in plane.needs[first..end] {
+    // With no headroom, an edit is only local if it leaves the plane's later blocks aligned.
+    added = if headroom == 0 { block_size * rng.below(2) } else { rng.below(2 * block_size) }
+    need += added
+    growth += added
+  }
+
+  reach = (growth.ceil_div(block_size) + 1) * slots_per_spare
+  for address in disturbed_by(edit volume, plane, headroom) {
+    expect address_of_band(planes, first) - reach <= address <= address_of_band(planes, end) + reach
+  }
+}
+
+test "a plane that shrinks moves no other" (seed: u32) {
+  var rng = random.new(seed)
+  var (volume, planes) = long_page(edit rng)
+  var plane = copy planes[rng.below(4)]
+  first = rng.below(band_count)
+  for edit need in plane.needs[first..first + rng.below(band_count - first + 1)] {
+    need = rng.below(need + 1)
+  }
+
+  expect disturbed_by(edit volume, plane, 1 + rng.below(4)) == []
+}
