@@ -45,4 +45,17 @@ test "a missing file is refused" {
   expect volume.remove("a") fails :no_such_file("a")
 }
 
-expect "{Refusal.disk_full(1)}" == "the disk is 1 block short"
+fn wording(refusal: Refusal) -> Text { "{refusal}" }
+
+test wording {
+  :no_such_file("k")           => "there's no file named k"
+  :no_such_bundle("page")      => "there's no bundle named page"
+  :bundle_exists("page")       => "there's already a bundle named page"
+  :no_planes                   => "a bundle needs at least one plane"
+  :in_a_bundle("k")            => "k is in a bundle"
+  :not_in_a_bundle("k")        => "k isn't in a bundle"
+  :listed_twice("k")           => "k is listed twice"
+  :wrong_band_count("k")       => "k doesn't have as many bands as its bundle"
+  :needs_differ_from_size("k") => "the needs of k don't add up to its size"
+  :disk_full(1)                => "the disk is 1 block short"
+}

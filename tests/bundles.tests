@@ -51,3 +51,10 @@ test "a bundle that makes no sense is refused, and changes nothing" {
   expect volume.unbundle("page") fails :no_such_bundle("page")
   expect volume == before
 }
+
+test "unless the caller says otherwise, there are five spare blocks for every hundred" {
+  var volume = Volume(1, 2000)
+  volume.write("k", List.filled(1000, u8(0)))
+  volume.weave("page", [Plane { file: "k", needs: [1000] }])
+  expect volume.free_blocks() == 950
+}

@@ -99,3 +99,16 @@ test "on a long page, an edit moves only the blocks near it" {
     }
   }
 }
+
+test "unless the caller says otherwise, another plane's buffer may grow by four blocks" {
+  var volume = Volume(1, 100)
+  planes = ["c", "k"].map(file => Plane { file, needs: List.filled(20, Size(1)) })
+  for plane in planes { volume.write(plane.file, List.filled(20, u8(0))) }
+  volume.weave("page", planes, spare_percent: 0)
+
+  // The first band has to wait for ten more blocks of black, while cyan's go by.
+  var heavier = copy planes[1]
+  heavier.needs[0] += 10
+  volume.replace_plane(heavier, List.filled(30, u8(0)))
+  expect volume.buffer_sizes("page")[0] == 1 + 4
+}
