@@ -5,6 +5,13 @@ pub type BlockSize = Size where it >= 1
 // The position of a block on the disk.
 pub type Address = Size
 
+// Whether each address is greater than all those before it.
+pub spec fn ascends(addresses: [Address]) -> Bool {
+  every later in 0..addresses.size {
+    every earlier in 0..later { addresses[earlier] < addresses[later] }
+  }
+}
+
 // What the disk has done since the meter was last reset.
 pub data Meter {
   blocks_read: Int = 0,

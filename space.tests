@@ -20,6 +20,17 @@ test allocated {
   "", 0, 3            => []
 }
 
+// Returns the sizes of the stretches of adjacent addresses.
+fn run_sizes(addresses: [Address]) -> List<Int> {
+  var sizes = List<Int>()
+  for index, address in addresses {
+    if index == 0 or addresses[index - 1] != address - 1 { sizes.push(0) }
+    sizes[sizes.size - 1] += 1
+  }
+
+  sizes
+}
+
 type Step = allocate(u8, u8) | release(u8)
 
 test "no block is lost or given out twice" (block_count: u8, steps: List<Step>) {
@@ -28,16 +39,17 @@ test "no block is lost or given out twice" (block_count: u8, steps: List<Step>) 
     match step {
       :allocate(least, extra) => if least <= space.free_count {
         taken = Set.of(held.flatten())
-        has_long_run = any start in 0..=Int(block_count) - least {
-          every at in start..start + least { not taken.has(at) }
-        }
-
+        free = List.filled_by(block_count, at => Address(at)).filter(at => not taken.has(at))
+        holes = run_sizes(free).sorted().reversed()
         addresses = space.allocate(least, Int(least) + extra)
         expect least <= addresses.size <= Int(least) + extra
         expect addresses.all(at => at < block_count and not taken.has(at))
         expect addresses.is_sorted() and Set.of(addresses).size == addresses.size
-        if has_long_run and least > 0 {
-          expect addresses[addresses.size - 1] - addresses[0] == addresses.size - 1
+
+        // It takes the fewest runs that will do, and all that it asked for if one run has that.
+        if least > 0 { expect holes[..run_sizes(addresses).size - 1].sum() < least }
+        if (holes.first() else 0) >= Int(least) + extra {
+          expect addresses.size == Int(least) + extra
         }
 
         held.push(addresses)
