@@ -1,5 +1,9 @@
 // A simulated disk: a row of equal blocks, and a head whose work is metered.
 
+must only panic explicitly
+
+part proofs/disk
+
 pub type BlockSize = Size where it >= 1
 
 // The position of a block on the disk.
@@ -29,55 +33,112 @@ pub type Disk {
   pub readonly block_count: Size,
   bytes: List<u8>,
   // The block that can be reached without a seek, or none if the head is parked.
-  head: Address? = none,
+  pub readonly head: Address? = none,
   pub readonly meter: Meter = Meter {},
+} where block_count <= Size.max_items(), bytes.size == block_count * block_size
+
+// The bytes of one block.
+pub spec fn Disk.block(self, address: Int) -> [u8] { block_of(@bytes, @block_size, address) }
+
+// A byte of the string that these blocks make.
+pub spec fn Disk.byte_at(self, addresses: [Address], at: Int) -> u8 {
+  @block(addresses.get(at / @block_size) else 0).get(at % @block_size) else 0
+}
+
+// Whether that string starts with these bytes.
+pub spec fn Disk.holds(self, addresses: [Address], bytes: [u8]) -> Bool {
+  every at, byte in bytes { @byte_at(addresses, at) == byte }
+}
+
+// Whether these are just enough blocks of this disk for `size` bytes, and in ascending order.
+pub spec fn Disk.fits(self, addresses: [Address], size: Int) -> Bool {
+  addresses.size == size.ceil_div(@block_size)
+    and ascends(addresses)
+    and every address in addresses { address < @block_count }
+}
+
+// Whether the head has gone from where it was in `before` over this block, and no others.
+pub spec fn Disk.has_visited(self, before: Disk, address: Address) -> Bool {
+  @head == address + 1
+    and @meter.backward_seeks == before.meter.backward_seeks + Int(address < (before.head else 0))
 }
 
 pub fn Disk.new(block_size: BlockSize, block_count: Size) -> Disk {
-  Disk { block_size, block_count, bytes: List.filled(block_size * block_count, u8(0)) }
+  require block_count <= Size.max_items() / block_size
+  claim result.block_size == block_size and result.block_count == block_count
+
+  Disk { block_size, block_count, bytes: List.filled(block_count * block_size, u8(0)) }
 }
 
 // Reads one block, and fills `out` with its bytes from `offset` on.
 pub fn Disk.read_block(edit self, address: Address, edit out: [u8], offset: Size = 0) {
-  require offset + out.size <= @block_size
+  require address < @block_count, offset + out.size <= @block_size
+  claim out == @block(address)[offset..offset + out.size]
+  claim @has_visited(old self, address)
 
   @go_to(address)
   @meter.blocks_read += 1
   start = address * @block_size + offset
+  proof finds_block(self, address)
   out.copy_from(@bytes[start..start + out.size])
 }
 
 // Reads one block, and fills `first` and then `second` with its bytes.
 pub fn Disk.read_block_split(edit self, address: Address, edit first: [u8], edit second: [u8]) {
-  require first.size + second.size <= @block_size
+  require address < @block_count, first.size + second.size <= @block_size
+  claim first == @block(address)[..first.size]
+  claim second == @block(address)[first.size..first.size + second.size]
+  claim @has_visited(old self, address)
 
   @read_block(address, edit first)
   start = address * @block_size + first.size
+  proof finds_block(self, address)
   second.copy_from(@bytes[start..start + second.size])
 }
 
 // Lets a block go by under the head, which is quicker than seeking past it.
-pub fn Disk.pass_block(edit self, address: Address) { @go_to(address) }
+pub fn Disk.pass_block(edit self, address: Address) {
+  require address < @block_count
+  claim @has_visited(old self, address)
+
+  @go_to(address)
+}
 
 // Writes one block, and fills what `bytes` leaves of it with zeros.
 pub fn Disk.write_block(edit self, address: Address, bytes: [u8]) {
-  require bytes.size <= @block_size
+  require address < @block_count, bytes.size <= @block_size
+  claim @block(address)[..bytes.size] == bytes
+  claim every other in 0..@block_count {
+    other == address or @block(other) == (old self).block(other)
+  }
 
   @go_to(address)
   @meter.blocks_written += 1
   start = address * @block_size
+  proof finds_block(self, address)
   @bytes[start..start + bytes.size].copy_from(bytes)
   @bytes[start + bytes.size..start + @block_size].fill(0)
+  proof replaces_block(old self, self, address)
 }
 
 // Treats these blocks as one string of bytes, and fills `out` from `offset` on.
 pub fn Disk.read_blocks(edit self, addresses: [Address], offset: Size, edit out: [u8]) {
+  proved require offset + out.size <= addresses.size * @block_size
+  proved require every address in addresses { address < @block_count }
+  claim every at, byte in out { byte == @byte_at(addresses, offset + at) }
+
   var index = offset / @block_size, skipped = offset % @block_size, done = 0
   while done < out.size {
+    invariant 0 <= done <= out.size and 0 <= index and 0 <= skipped < @block_size
+    invariant done == out.size or index * @block_size + skipped == offset + done
+    invariant every at in 0..done { out[at] == @byte_at(addresses, offset + at) }
     decreases out.size - done
 
     size = min(@block_size - skipped, out.size - done)
+    prove index < addresses.size
+    proof finds_bytes(self, addresses, index)
     @read_block(addresses[index], edit out[done..done + size], skipped)
+    prove every at in done..done + size { out[at] == @block(addresses[index])[skipped + at - done] }
     done += size
     index += 1
     skipped = 0
@@ -85,30 +146,75 @@ pub fn Disk.read_blocks(edit self, addresses: [Address], offset: Size, edit out:
 }
 
 pub fn Disk.write_blocks(edit self, addresses: [Address], bytes: [u8]) {
-  require addresses.size == bytes.size.ceil_div(@block_size)
+  proved require @fits(addresses, bytes.size)
+  claim @holds(addresses, bytes)
+  claim every other in 0..@block_count {
+    addresses.has(other) or @block(other) == (old self).block(other)
+  }
 
   for index, address in addresses {
+    invariant every at, byte in bytes {
+      at / @block_size >= index or @byte_at(addresses, at) == byte
+    }
+
+    invariant every other in 0..@block_count {
+      addresses.has(other) or @block(other) == (old self).block(other)
+    }
+
+    prove index * @block_size <= bytes.size
     @write_block(address, bytes[index * @block_size..].first_items(@block_size))
+    prove every at, byte in bytes {
+      if at / @block_size == index { @byte_at(addresses, at) == byte }
+    }
   }
 }
 
-// Makes these moves as if all at once. No two may share a source, or a target. It needs no free
-// blocks: before it overwrites a block that has yet to move, it picks that one up, and moves it
-// next.
+// Makes these moves as if all at once. It needs no free blocks: before it overwrites a block that
+// has yet to move, it picks that one up, and moves it next.
 pub fn Disk.move_blocks(edit self, moves: [Move]) {
+  proved require are_separate(moves)
+  proved require every move in moves { move.source < @block_count and move.target < @block_count }
+  claim every move in moves { @block(move.target) == (old self).block(move.source) }
+  claim every address in 0..@block_count {
+    @block(address) == (old self).block(address) or any move in moves { move.target == address }
+  }
+
+  if moves.is_empty() { return }
   var pending = Pending(moves)
   var carried = List.filled(@block_size, u8(0)), displaced = List.filled(@block_size, u8(0))
-  for move in moves {
+  for done, move in moves {
+    invariant carried.size == @block_size and displaced.size == @block_size
+    invariant is_moved_so_far(moves, pending, old self, self, -1)
+    invariant every earlier in moves[..done] { not pending.has(earlier.source) }
+
     var target = pending.remove(move.source) else continue
+    spec var source = move.source
     @read_block(move.source, edit carried)
     while pending.remove(target) is some(next_target) {
+      invariant carried.size == @block_size and displaced.size == @block_size
+      invariant is_moved_so_far(moves, pending, old self, self, source)
+      invariant every earlier in moves[..done + 1] { not pending.has(earlier.source) }
+      invariant moves.has(Move { source, target }) and source != target and not pending.has(source)
+      invariant carried == (old self).block(source)
+      decreases pending.count()
+
       @read_block(target, edit displaced)
       @write_block(target, carried)
       swap(edit carried, edit displaced)
+      spec source = target
       target = next_target
     }
 
     @write_block(target, carried)
+  }
+}
+
+// Whether no two moves share a source, or a target.
+pub spec fn are_separate(moves: [Move]) -> Bool {
+  every later in 0..moves.size {
+    every earlier in 0..later {
+      moves[earlier].source != moves[later].source and moves[earlier].target != moves[later].target
+    }
   }
 }
 
@@ -119,6 +225,9 @@ pub fn Disk.reset_meter(edit self) {
 }
 
 fn Disk.go_to(edit self, address: Address) {
+  require address < @block_count
+  claim @has_visited(old self, address)
+
   if @head is some(head) and head != address {
     @meter.seeks += 1
     if address < head { @meter.backward_seeks += 1 }
@@ -133,15 +242,39 @@ fn Disk.go_to(edit self, address: Address) {
 type Pending { first: Address, targets: List<Address> }
 
 fn Pending.new(moves: [Move]) -> Pending {
+  proved require are_separate(moves), every move in moves { move.source < Size.max_items() }
+  claim every move in moves { result.target_of(move.source) == move.target }
+  claim every address: Address {
+    not result.has(address) or any move in moves { move.source == address }
+  }
+
   first = moves.min_by(move => move.source)?.source else return Pending { first: 0, targets: [] }
   last = moves.max_by(move => move.source)?.source else first
   var targets = List.filled_by(last - first + 1, index => Address(first + index))
-  for move in moves { targets[move.source - first] = move.target }
+  for done, move in moves {
+    invariant targets.size == last - first + 1
+    invariant every earlier in moves[..done] { targets[earlier.source - first] == earlier.target }
+    invariant every index, target in targets {
+      target == first + index or any earlier in moves { earlier.source == first + index }
+    }
+
+    targets[move.source - first] = move.target
+  }
+
   Pending { first, targets }
 }
 
 // Returns where a block has to go, or none if it's staying or has already been picked up.
 fn Pending.remove(edit self, source: Address) -> Address? {
+  claim (result is not none) == (old self).has(source)
+  claim if result is some(target) {
+    target == (old self).target_of(source) and @count() < (old self).count()
+  }
+
+  claim every other: Address {
+    @target_of(other) == if other == source { source } else { (old self).target_of(other) }
+  }
+
   edit target = try @targets.get(source - @first)
   if target == source { none } else { replace(edit target, source) }
 }

@@ -41,3 +41,10 @@ test "a failure in the press stops the stream" {
   expect volume.meter().blocks_read == 2
   expect streamed(edit volume, "page") == ["c|1|2|3"]
 }
+
+test "a blank page is woven without setting memory aside for a block" {
+  var volume = Volume(Size.largest(), 0)
+  volume.write("k", "")
+  volume.weave("page", [weave.Plane { file: "k", needs: [0] }])
+  expect streamed(edit volume, "page") == [""]
+}

@@ -1,0 +1,100 @@
+// Terms and lemmas for the proofs in disk.stet.
+
+part of disk
+
+spec fn block_of(bytes: [u8], block_size: BlockSize, address: Int) -> [u8] {
+  opaque
+
+  claim result.size == block_size
+
+  start = address * block_size
+  if 0 <= start <= bytes.size - block_size {
+    bytes[start..start + block_size]
+  } else {
+    repeated_byte(0, block_size)
+  }
+}
+
+proof fn finds_block(disk: Disk, address: Int) {
+  require 0 <= address < disk.block_count
+
+  spec start = address * disk.block_size
+  claim start + disk.block_size <= disk.bytes.size
+  claim disk.block(address) == disk.bytes[start..start + disk.block_size]
+}
+
+// Says which bytes of a string of blocks are in the block of this index.
+pub proof fn finds_bytes(disk: Disk, addresses: [Address], index: Int) {
+  require 0 <= index < addresses.size
+
+  spec start = index * disk.block_size
+  claim every at in start..start + disk.block_size {
+    disk.byte_at(addresses, at) == disk.block(addresses[index])[at - start]
+  }
+
+  prove every at in start..start + disk.block_size {
+    at / disk.block_size == index and at % disk.block_size == at - start
+  }
+}
+
+// Changing the bytes of one block leaves the other blocks alone.
+proof fn replaces_block(before: Disk, after: Disk, address: Int) {
+  spec start = address * before.block_size
+
+  require after.block_size == before.block_size, after.block_count == before.block_count
+  require 0 <= address < before.block_count
+  require every at, byte in after.bytes {
+    start <= at < start + before.block_size or byte == before.bytes[at]
+  }
+
+  claim after.block(address) == after.bytes[start..start + after.block_size]
+  claim every other in 0..after.block_count {
+    other == address or after.block(other) == before.block(other)
+  }
+
+  finds_block(after, address)
+  prove every other in 0..after.block_count {
+    other == address or after.block(other) == before.block(other)
+  } by {
+    finds_block(before, other)
+    finds_block(after, other)
+    prove other >= address or other * before.block_size + before.block_size <= start
+    prove other <= address or other * before.block_size >= start + before.block_size
+  }
+}
+
+spec fn Pending.target_of(self, source: Address) -> Address {
+  @targets.get(source - @first) else source
+}
+
+spec fn Pending.has(self, source: Address) -> Bool { @target_of(source) != source }
+
+spec fn Pending.count(self) -> Int {
+  range_list(0, @targets.size).count(index => @targets[index] != @first + index)
+}
+
+// Each block that's still pending is where it was, and the others have arrived, except for the one
+// that's being carried.
+spec fn is_moved_so_far(
+  moves: [Move],
+  pending: Pending,
+  before: Disk,
+  now: Disk,
+  carried: Int,
+) -> Bool {
+  (every move in moves {
+    if pending.has(move.source) {
+      pending.target_of(move.source) == move.target
+        and now.block(move.source) == before.block(move.source)
+    } else {
+      move.source == carried
+        or (now.block(move.target) == before.block(move.source) and not pending.has(move.target))
+    }
+  })
+    and (every address: Address {
+      not pending.has(address) or any move in moves { move.source == address }
+    })
+    and every address in 0..now.block_count {
+      now.block(address) == before.block(address) or any move in moves { move.target == address }
+    }
+}
