@@ -5,32 +5,34 @@
 // them. Printing any later could only add to what's held, so these sizes are the smallest for the
 // order.
 
-import ./job { Job, PlaneNumber }
-import ./order { covered_by }
+must only panic explicitly
 
-// Returns the most bytes that each plane's buffer ever holds. The order has to have all the blocks.
+part proofs/buffers
+
+import ./job { Job, PlaneNumber }
+import ./order { blocks_in, covered_by, has_every_block }
+
+// Returns the most bytes that each plane's buffer ever holds.
 pub fn smallest_buffers(job: Job, order: [PlaneNumber]) -> List<Size> {
-  claim result.size == job.planes.size
+  proved require has_every_block(job, order)
+  claim are_just_enough(job, order, result)
 
   // The press gets to print every band.
   claim every band in 0..job.band_count { is_ready(job, order, order.size, band) }
-
-  // No block that's read while the press is waiting overflows a buffer.
-  claim are_enough(job, order, order.size, result)
-
-  // Each buffer gets completely full while the press is waiting, so it can't be any smaller.
-  claim every plane, size in result { size == 0 or is_reached(job, order, plane, size) }
 
   var loaded = List.filled(job.planes.size, Size(0)), peaks = List.filled(job.planes.size, Size(0))
   var position = 0
   for band in 0..job.band_count {
     invariant is_measured_so_far(job, order, position, band, 0, loaded, peaks)
+    invariant can_hold_bands(job, band, peaks)
 
     for waiting, demand in job.planes {
       invariant is_measured_so_far(job, order, position, band, waiting, loaded, peaks)
+      invariant can_hold_bands(job, band, peaks)
 
       while loaded[waiting] < demand.offsets[band + 1] {
         invariant is_measured_so_far(job, order, position, band, waiting, loaded, peaks)
+        invariant can_hold_bands(job, band, peaks)
         decreases order.size - position
 
         prove not is_ready(job, order, position, band)
@@ -54,6 +56,10 @@ pub fn smallest_buffers(job: Job, order: [PlaneNumber]) -> List<Size> {
         proof one_more_fits(job, order, position - 1, band, peaks_before, peaks)
       }
     }
+
+    prove every plane in 0..job.planes.size { least_held(job, band, plane) <= peaks[plane] } by {
+      holds_whole_blocks(job, order, position, band, plane)
+    }
   }
 
   prove every count in position..=order.size {
@@ -65,25 +71,49 @@ pub fn smallest_buffers(job: Job, order: [PlaneNumber]) -> List<Size> {
   peaks
 }
 
+// Whether buffers of these sizes are enough to print an order, and none could be a byte smaller.
+pub spec fn are_just_enough(job: Job, order: [PlaneNumber], sizes: [Size]) -> Bool {
+  sizes.size == job.planes.size
+    and can_hold_bands(job, job.band_count, sizes)
+    // No block that's read while the press is waiting overflows a buffer.
+    and are_enough(job, order, order.size, sizes)
+    // Each buffer gets completely full while the press is waiting.
+    and every plane, size in sizes { size == 0 or is_reached(job, order, plane, size) }
+}
+
+// What a plane's buffer has to hold as a band is printed, whatever the order: the band, and the
+// rest of its last block.
+pub spec fn least_held(job: Job, band: Int, plane: Int) -> Int {
+  demand = job.planes[plane]
+  end = demand.offsets[band + 1].ceil_div(job.block_size) * job.block_size
+  min(end, demand.file_size()) - demand.offsets[band]
+}
+
+pub spec fn can_hold_bands(job: Job, band_count: Int, sizes: [Int]) -> Bool {
+  every band in 0..band_count {
+    every plane in 0..job.planes.size { least_held(job, band, plane) <= sizes[plane] }
+  }
+}
+
 // How much of a plane's file is in the first `count` blocks of the order.
-spec fn bytes_read(job: Job, order: [PlaneNumber], count: Int, plane: Int) -> Int {
+pub spec fn bytes_read(job: Job, order: [PlaneNumber], count: Int, plane: Int) -> Int {
   min(covered_by(job, order[..count], plane), job.planes[plane].file_size())
 }
 
 // What a plane's buffer holds after `count` blocks, if `band` is the next to be printed.
-spec fn held(job: Job, order: [PlaneNumber], count: Int, band: Int, plane: Int) -> Int {
+pub spec fn held(job: Job, order: [PlaneNumber], count: Int, band: Int, plane: Int) -> Int {
   bytes_read(job, order, count, plane) - job.planes[plane].offsets[band]
 }
 
 // Whether the first `count` blocks have all of a band, and of those before it.
-spec fn is_ready(job: Job, order: [PlaneNumber], count: Int, band: Int) -> Bool {
+pub spec fn is_ready(job: Job, order: [PlaneNumber], count: Int, band: Int) -> Bool {
   every plane in 0..job.planes.size {
     bytes_read(job, order, count, plane) >= job.planes[plane].offsets[band + 1]
   }
 }
 
 // Whether buffers of these sizes can take each of the first `limit` blocks that a band waits for.
-spec fn are_enough(job: Job, order: [PlaneNumber], limit: Int, sizes: [Size]) -> Bool {
+pub spec fn are_enough(job: Job, order: [PlaneNumber], limit: Int, sizes: [Int]) -> Bool {
   every count in 0..limit {
     every band in 0..job.band_count {
       is_ready(job, order, count, band) or every plane in 0..job.planes.size {
@@ -98,61 +128,6 @@ spec fn is_reached(job: Job, order: [PlaneNumber], plane: Int, size: Int) -> Boo
   any count in 0..order.size {
     any band in 0..job.band_count {
       not is_ready(job, order, count, band) and held(job, order, count + 1, band, plane) == size
-    }
-  }
-}
-
-// The press has read `position` blocks, which have all that's needed before `band`, and what its
-// first `planes_done` planes need for it.
-spec fn is_measured_so_far(
-  job: Job,
-  order: [PlaneNumber],
-  position: Int,
-  band: Int,
-  planes_done: Int,
-  loaded: [Size],
-  peaks: [Size],
-) -> Bool {
-  0 <= position <= order.size
-    and loaded.size == job.planes.size
-    and peaks.size == job.planes.size
-    and (every plane, demand in job.planes {
-      loaded[plane] == bytes_read(job, order, position, plane)
-        and demand.offsets[if plane < planes_done { band + 1 } else { band }] <= loaded[plane]
-        and loaded[plane] - demand.offsets[band] <= peaks[plane]
-    })
-    and are_enough(job, order, position, peaks)
-    and every plane, size in peaks { size == 0 or is_reached(job, order, plane, size) }
-}
-
-proof fn stays_ready(job: Job, order: [PlaneNumber], count: Int, later: Int) {
-  require 0 <= count <= later <= order.size
-  claim every plane in 0..job.planes.size {
-    bytes_read(job, order, count, plane) <= bytes_read(job, order, later, plane)
-  }
-}
-
-proof fn one_more_fits(
-  job: Job,
-  order: [PlaneNumber],
-  count: Int,
-  band: Int,
-  before: [Size],
-  after: [Size],
-) {
-  require 0 <= count < order.size, 0 <= band < job.band_count
-  require before.size == job.planes.size, after.size == job.planes.size
-  require are_enough(job, order, count, before)
-  require every earlier in 0..band { is_ready(job, order, count, earlier) }
-  require every plane in 0..job.planes.size {
-    before[plane] <= after[plane] and held(job, order, count + 1, band, plane) <= after[plane]
-  }
-
-  claim are_enough(job, order, count + 1, after)
-
-  prove every later in band..job.band_count {
-    every plane in 0..job.planes.size {
-      job.planes[plane].offsets[band] <= job.planes[plane].offsets[later]
     }
   }
 }

@@ -1,5 +1,7 @@
 // What a press needs from each plane of a job, band by band.
 
+must only panic explicitly
+
 import ./disk { BlockSize }
 
 // The position of a plane in its job.
@@ -9,13 +11,15 @@ pub type PlaneNumber = Size
 pub type Demand { pub readonly offsets: List<Size> }
   claim @offsets.size >= 1 and @offsets[0] == 0 and @offsets.is_sorted()
 
+pub spec fn Demand.has_needs(self, needs: [Size]) -> Bool {
+  @offsets.size == needs.size + 1
+    and every band, need in needs { @offsets[band + 1] - @offsets[band] == need }
+}
+
 // Returns none unless the needs add up to `file_size`.
 pub fn Demand.of(needs: [Size], file_size: Size) -> Demand? {
   claim (result is not none) == (needs.sum() == file_size)
-  claim if result is some(demand) {
-    demand.offsets.size == needs.size + 1
-      and every band, need in needs { demand.offsets[band + 1] - demand.offsets[band] == need }
-  }
+  claim if result is some(demand) { demand.has_needs(needs) and demand.file_size() == file_size }
 
   var offsets: List<Size> = [0], total: Size = 0
   for done, need in needs {
@@ -34,6 +38,7 @@ pub fn Demand.file_size(self) -> Size { @offsets[@offsets.size - 1] }
 // Returns the band that uses the byte at `offset`.
 pub fn Demand.band_at(self, offset: Size) -> Size {
   require offset < @file_size()
+  claim result + 1 < @offsets.size and @offsets[result] <= offset < @offsets[result + 1]
 
   @offsets.partition_point(start => start <= offset) - 1
 }
@@ -41,6 +46,17 @@ pub fn Demand.band_at(self, offset: Size) -> Size {
 pub data Job { block_size: BlockSize, band_count: Size, planes: List<Demand> }
   where every demand in planes { demand.offsets.size == band_count + 1 }
 
+pub spec fn Job.blocks_of(self, plane: Int) -> Int {
+  (@planes.get(plane)?.file_size() else 0).ceil_div(@block_size)
+}
+
+pub spec fn Job.total_blocks(self) -> Int {
+  @planes.sum(demand => demand.file_size().ceil_div(@block_size))
+}
+
 pub fn Job.block_count(self) -> Size {
+  proved require @total_blocks() <= Size.largest()
+  claim result == @total_blocks()
+
   @planes.sum(demand => demand.file_size().ceil_div(@block_size))
 }

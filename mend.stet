@@ -19,7 +19,7 @@ import ./order { fresh_order }
 // planes but `changed`. No buffer will need over `headroom` blocks more than it would in a fresh
 // weave.
 pub fn mended(job: Job, before: [PlaneNumber?], changed: PlaneNumber, headroom: Size) -> Pattern {
-  require job.block_count() <= before.size
+  proved require job.total_blocks() <= before.size
 
   // A headroom of the whole bundle is already no limit at all.
   extra = min(headroom, before.size) * job.block_size

@@ -1,0 +1,68 @@
+// Terms and lemmas for proofs about orders.
+
+part of order
+
+// The order has what's needed before `band`, and what its first `planes_done` planes need for it.
+spec fn is_woven_so_far(
+  job: Job,
+  order: [PlaneNumber],
+  covered: [Int],
+  band: Int,
+  planes_done: Int,
+) -> Bool {
+  covered.size == job.planes.size
+    and (every plane in order { plane < job.planes.size })
+    and (every plane, demand in job.planes {
+      covered[plane] == covered_by(job, order, plane)
+        and demand.offsets[if plane < planes_done { band + 1 } else { band }] <= covered[plane]
+        and covered[plane] < demand.file_size() + job.block_size
+    })
+    and (every position in 0..order.size {
+      every later_band in band..job.band_count { is_needed_by(job, order, position, later_band) }
+    })
+    and is_by_first_need(job, order)
+}
+
+// An order that has every block is as long as its job.
+pub proof fn counts_every_block(job: Job, order: [PlaneNumber]) {
+  require has_every_block(job, order)
+  claim every plane in 0..job.planes.size { blocks_in(order, plane) == job.blocks_of(plane) }
+  claim order.size == job.total_blocks()
+
+  prove every plane in 0..job.planes.size { blocks_in(order, plane) == job.blocks_of(plane) }
+
+  is_no_longer_than_job(job, order)
+}
+
+// An order that has no plane's block twice is as long as its job only if it has them all.
+pub proof fn is_no_longer_than_job(job: Job, order: [PlaneNumber]) {
+  require every plane in order { plane < job.planes.size }
+  require every plane in 0..job.planes.size { blocks_in(order, plane) <= job.blocks_of(plane) }
+  claim order.size <= job.total_blocks()
+  claim (order.size == job.total_blocks())
+    == every plane in 0..job.planes.size { blocks_in(order, plane) == job.blocks_of(plane) }
+
+  counts_first_planes(job, order, job.planes.size)
+}
+
+proof fn counts_first_planes(job: Job, order: [PlaneNumber], end: Int) {
+  require 0 <= end <= job.planes.size
+  require every plane in 0..end { blocks_in(order, plane) <= job.blocks_of(plane) }
+  decreases end
+
+  spec placed = order.count(plane => plane < end)
+  spec total = job.planes[..end].sum(demand => demand.file_size().ceil_div(job.block_size))
+  claim placed <= total
+  claim (placed == total)
+    == every plane in 0..end { blocks_in(order, plane) == job.blocks_of(plane) }
+
+  if end > 0 {
+    counts_first_planes(job, order, end - 1)
+    counts_one_more_plane(order, end)
+  }
+}
+
+proof fn counts_one_more_plane(order: [PlaneNumber], end: Int) {
+  claim order.count(plane => plane < end)
+    == order.count(plane => plane < end - 1) + blocks_in(order, end - 1)
+}
