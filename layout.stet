@@ -1,22 +1,49 @@
 // Where a bundle's blocks are on the disk.
 
-import ./disk { Address }
-import ./job { PlaneNumber }
+must only panic explicitly
+
+part proofs/layout
+
+import ./disk { Address, ascends }
+import ./job { Job, PlaneNumber }
+import ./order { blocks_in, is_by_first_need, is_needed_by }
 
 // Says which plane has each of a bundle's slots, with none for a spare slot.
 pub type Pattern = List<PlaneNumber?>
 
 // A bundle's slots. Their addresses ascend, so the head only goes forward as it visits them.
-pub data Layout { addresses: List<Address>, pattern: Pattern } where addresses.size == pattern.size
+pub type Layout { pub readonly addresses: List<Address>, pub readonly pattern: Pattern }
+  where addresses.size == pattern.size
+  claim ascends(@addresses)
+
+// The order of a pattern's blocks, without its spare slots.
+pub spec fn order_of(pattern: [PlaneNumber?]) -> [PlaneNumber] {
+  claim result.size <= pattern.size
+
+  if pattern.size == 0 { return [] }
+  before = order_of(pattern[..pattern.size - 1])
+  if pattern[pattern.size - 1] is some(plane) { before + [plane] } else { before }
+}
+
+// The addresses of a plane's blocks, or of the spare ones.
+pub spec fn Layout.blocks_of(self, owner: PlaneNumber?) -> [Address] {
+  owned_before(self, owner, @pattern.size)
+}
 
 // Puts the blocks of `order` at these addresses, and spreads the slots left over evenly among them.
 pub fn Layout.spread(order: [PlaneNumber], take addresses: List<Address>) -> Layout {
   require order.size <= addresses.size <= 2 * order.size
+  proved require ascends(addresses)
+  claim result.addresses == addresses and order_of(result.pattern) == order
 
   spares = addresses.size - order.size
   var pattern: Pattern = [], owed = 0
   pattern.reserve(addresses.size)
-  for plane in order {
+  for done, plane in order {
+    invariant order_of(pattern) == order[..done] and 0 <= owed < max(order.size, 1)
+    invariant (pattern.size - done) * order.size + owed == done * spares
+    invariant order.size > 0 or pattern.size == 0
+
     pattern.push(plane)
     owed += spares
     if owed >= order.size {
@@ -28,12 +55,24 @@ pub fn Layout.spread(order: [PlaneNumber], take addresses: List<Address>) -> Lay
   Layout { addresses, pattern }
 }
 
-pub fn Layout.order(self) -> List<PlaneNumber> { @pattern.filter_map(owner => owner) }
+pub fn Layout.order(self) -> List<PlaneNumber> {
+  claim result == order_of(@pattern)
+
+  proof drops_spares(@pattern)
+  @pattern.filter_map(owner => owner)
+}
 
 // Returns the addresses of each plane's blocks.
 pub fn Layout.blocks_by_plane(self, plane_count: Size) -> List<List<Address>> {
+  proved require every plane in order_of(@pattern) { plane < plane_count }
+  claim result.size == plane_count and every plane, blocks in result { blocks == @blocks_of(plane) }
+
   var blocks = List.filled(plane_count, List<Address>())
   for slot, owner in @pattern {
+    invariant blocks.size == plane_count
+    invariant every plane, so_far in blocks { so_far == owned_before(self, plane, slot) }
+
+    proof finds_slot(@pattern, slot)
     if owner is some(plane) { blocks[plane].push(@addresses[slot]) }
   }
 
@@ -41,16 +80,50 @@ pub fn Layout.blocks_by_plane(self, plane_count: Size) -> List<List<Address>> {
 }
 
 pub fn Layout.spare_addresses(self) -> List<Address> {
+  claim result == @blocks_of(none)
+
   var spares = List<Address>()
   for slot, owner in @pattern {
+    invariant spares == owned_before(self, none, slot)
+
     if owner is none { spares.push(@addresses[slot]) }
   }
 
   spares
 }
 
-// Adds spare slots at the end. Their addresses have to come after all the others.
+// Adds spare slots at the end.
 pub fn Layout.add_spares(edit self, addresses: [Address]) {
+  proved require ascends(@addresses + addresses)
+  claim @addresses == old @addresses + addresses and order_of(@pattern) == order_of(old @pattern)
+
   @addresses.extend(addresses)
   @pattern.grow_by(addresses.size, none)
+  proof ignores_last_spares(@pattern, old @pattern.size)
+}
+
+// Gives the same slots other owners.
+pub fn Layout.set_pattern(edit self, take pattern: Pattern) {
+  require pattern.size == @pattern.size
+  claim @pattern == pattern and @addresses == old @addresses
+
+  @pattern = pattern
+}
+
+// Whether no block lies after one that only a later band needs.
+pub spec fn Layout.is_by_first_need(self, job: Job) -> Bool {
+  every band in 0..job.band_count {
+    every plane, demand in job.planes {
+      every other, other_demand in job.planes {
+        every index, address in @blocks_of(plane) {
+          every other_index, other_address in @blocks_of(other) {
+            if index * job.block_size < demand.offsets[band + 1]
+                and other_index * job.block_size >= other_demand.offsets[band + 1] {
+              address < other_address
+            }
+          }
+        }
+      }
+    }
+  }
 }

@@ -25,7 +25,7 @@ pub fn Volume.replace_plane(
   bundle.job = job
   bundle.top_up_spares(edit @space)
   if bundle.job.block_count() <= bundle.layout.pattern.size {
-    bundle.layout.pattern = mended(bundle.job, bundle.layout.pattern, number, headroom)
+    bundle.layout.set_pattern(mended(bundle.job, bundle.layout.pattern, number, headroom))
   } else {
     bundle.lay_out_afresh(edit @space)
   }
