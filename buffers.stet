@@ -10,7 +10,7 @@ must only panic explicitly
 part proofs/buffers
 
 import ./job { Job, PlaneNumber }
-import ./order { blocks_in, covered_by, has_every_block }
+import ./order { blocks_in, covered_by, has_every_block, is_by_first_need, is_needed_by }
 
 // Returns the most bytes that each plane's buffer ever holds.
 pub fn smallest_buffers(job: Job, order: [PlaneNumber]) -> List<Size> {
@@ -87,6 +87,47 @@ pub spec fn least_held(job: Job, band: Int, plane: Int) -> Int {
   demand = job.planes[plane]
   end = demand.offsets[band + 1].ceil_div(job.block_size) * job.block_size
   min(end, demand.file_size()) - demand.offsets[band]
+}
+
+// The smallest buffer that a plane could have in any order, for its first `band_count` bands.
+pub spec fn least_buffer(job: Job, plane: Int, band_count: Int) -> Int {
+  require 0 <= plane < job.planes.size, band_count <= job.band_count
+  decreases band_count
+  claim result >= 0 and every band in 0..band_count { least_held(job, band, plane) <= result }
+  claim result == 0 or any band in 0..band_count { least_held(job, band, plane) == result }
+
+  if band_count <= 0 { return 0 }
+  max(least_buffer(job, plane, band_count - 1), least_held(job, band_count - 1, plane))
+}
+
+// Whether no buffer for this order is over `headroom` blocks larger than the smallest possible.
+pub spec fn is_within_headroom(job: Job, order: [PlaneNumber], headroom: Int) -> Bool {
+  every sizes: List<Size> {
+    if are_just_enough(job, order, sizes) {
+      every plane, size in sizes {
+        size <= least_buffer(job, plane, job.band_count) + headroom * job.block_size
+      }
+    }
+  }
+}
+
+// No order has a smaller buffer for any plane than the order of first need does.
+pub proof fn first_need_is_best(job: Job, order: [PlaneNumber]) {
+  require has_every_block(job, order), is_by_first_need(job, order)
+  claim is_within_headroom(job, order, 0)
+
+  prove every count in 0..order.size {
+    every band in 0..job.band_count {
+      every plane in 0..job.planes.size {
+        if not is_ready(job, order, count, band) {
+          held(job, order, count + 1, band, plane) <= least_held(job, band, plane)
+        }
+      }
+    }
+  } by {
+    waits_for_a_block(job, order, count, band, order.size)
+    reads_only_what_is_needed(job, order, count + 1, band, plane)
+  }
 }
 
 pub spec fn can_hold_bands(job: Job, band_count: Int, sizes: [Int]) -> Bool {

@@ -10,20 +10,32 @@
 // slot to a block whose home has been reached, and whose buffer has room for it. A block that loses
 // its home pushes its plane's next blocks along, until a spare slot takes up the difference.
 
-import ./buffers { smallest_buffers }
+must only panic explicitly
+
+part proofs/mend
+
+import ./buffers {
+  are_enough, can_hold_bands, held, is_ready, is_within_headroom, least_held, smallest_buffers,
+}
 import ./job { Job, PlaneNumber }
-import ./layout { Pattern }
-import ./order { fresh_order }
+import ./layout { Pattern, order_of }
+import ./order { blocks_in, fresh_order, has_every_block }
 
 // Returns a pattern for `job` with as many slots as `before`, which has the blocks of all the
-// planes but `changed`. No buffer will need over `headroom` blocks more than it would in a fresh
-// weave.
+// planes but `changed`.
 pub fn mended(job: Job, before: [PlaneNumber?], changed: PlaneNumber, headroom: Size) -> Pattern {
-  proved require job.total_blocks() <= before.size
+  proved require job.total_blocks() <= before.size, before.size * job.block_size <= Size.max_items()
+  proved require has_other_blocks(job, order_of(before), changed)
+  claim result.size == before.size and has_every_block(job, order_of(result))
+  claim is_within_headroom(job, order_of(result), headroom)
 
   // A headroom of the whole bundle is already no limit at all.
-  extra = min(headroom, before.size) * job.block_size
+  prove min(headroom, before.size) * job.block_size <= before.size * job.block_size
+  extra: Size = min(headroom, before.size) * job.block_size
+  prove extra <= headroom * job.block_size
   fresh = smallest_buffers(job, fresh_order(job))
+  proof buffers.first_need_is_best(job, fresh_order(job))
+  prove every plane, size in fresh { size <= buffers.least_buffer(job, plane, job.band_count) }
   homes = home_slots(job, before, changed)
   var pass = Pass {
     job,
@@ -33,23 +45,58 @@ pub fn mended(job: Job, before: [PlaneNumber?], changed: PlaneNumber, headroom: 
     spares_left: before.size - job.block_count(),
   }
 
+  spec limits = fresh.map(size => size + extra)
+  prove can_hold_bands(job, job.band_count, limits)
   var pattern: Pattern = []
   pattern.reserve(before.size)
   for band in 0..job.band_count {
+    invariant is_mended_so_far(job, pass, pattern, before.size, limits, band, 0)
+
     for waiting, demand in job.planes {
+      invariant is_mended_so_far(job, pass, pattern, before.size, limits, band, waiting)
+
       while pass.loaded(waiting) < demand.offsets[band + 1] {
+        invariant is_mended_so_far(job, pass, pattern, before.size, limits, band, waiting)
         decreases before.size - pattern.size
 
+        spec placed = order_of(pattern)
+        prove blocks_in(placed, waiting) < job.blocks_of(waiting)
+        proof order.is_no_longer_than_job(job, placed)
         slot = pattern.size
+        proof layout.finds_slot(before, slot)
         owner = pass.choose(slot, before[slot], band, waiting)
-        if owner is some(plane) { pass.lanes[plane].placed += 1 } else { pass.spares_left -= 1 }
+        if owner is some(plane) {
+          proof has_room_for_band(job, band, waiting, blocks_in(placed, waiting))
+          prove pass.held_after_next(waiting, band) <= limits[waiting]
+          prove pass.held_after_next(plane, band) <= limits[plane]
+          proof one_more_is_placed(job, placed, limits, band, plane)
+          pass.lanes[plane].placed += 1
+        } else {
+          pass.spares_left -= 1
+        }
+
         pattern.push(owner)
+        prove order_of(pattern) == if owner is some(plane) { placed + [plane] } else { placed }
       }
     }
   }
 
+  spec filled = pattern
+  prove has_every_block(job, order_of(filled))
+  proof order.counts_every_block(job, order_of(filled))
   pattern.grow_to(before.size, none)
+  proof layout.ignores_last_spares(pattern, filled.size)
+  prove order_of(pattern) == order_of(filled)
   pattern
+}
+
+// Whether an order has all the blocks of every plane but `changed`, and has no other planes.
+pub spec fn has_other_blocks(job: Job, order: [PlaneNumber], changed: PlaneNumber) -> Bool {
+  changed < job.planes.size
+    and (every plane in order { plane < job.planes.size })
+    and every plane in 0..job.planes.size {
+      plane == changed or blocks_in(order, plane) == job.blocks_of(plane)
+    }
 }
 
 type Pass { job: read Job, lanes: List<Lane>, spares_left: Size }
@@ -65,12 +112,38 @@ fn Pass.choose(
   band: Size,
   waiting: PlaneNumber,
 ) -> PlaneNumber? {
+  proved require @is_valid(), band < @job.band_count
+  proved require if last_owner is some(plane) { plane < @lanes.size }
+
+  // A block keeps its slot if it can. Otherwise the slot goes to the block that's due first.
+  claim if last_owner is some(plane)
+      and @next_home(plane) == slot
+      and @can_take(plane, slot, band) {
+    result == plane
+  } else if any plane in 0..@lanes.size { @can_take(plane, slot, band) } {
+    result is some(chosen) and @can_take(chosen, slot, band) and every other in 0..@lanes.size {
+      if @can_take(other, slot, band) { @due_band(chosen) <= @due_band(other) }
+    }
+  } else {
+    result == if @spares_left == 0 { some(waiting) } else { none }
+  }
+
   if last_owner is some(plane) and @next_home(plane) == slot and @has_room(plane, band) {
     return plane
   }
 
   var chosen: PlaneNumber? = none, earliest = @job.band_count
   for plane, demand in @job.planes {
+    invariant if chosen is some(best) {
+      @can_take(best, slot, band) and earliest == @due_band(best)
+    } else {
+      earliest == @job.band_count
+    }
+
+    invariant every other in 0..plane {
+      if @can_take(other, slot, band) { chosen is not none and earliest <= @due_band(other) }
+    }
+
     if @next_home(plane) is some(home) and home <= slot and @has_room(plane, band) {
       due = demand.band_at(@loaded(plane))
       if due < earliest { (chosen, earliest) = (plane, due) }
@@ -82,23 +155,43 @@ fn Pass.choose(
 }
 
 fn Pass.next_home(self, plane: PlaneNumber) -> Size? {
+  require plane < @lanes.size
+
   @lanes[plane].homes.get(@lanes[plane].placed)
 }
 
 // The bytes that a plane's placed blocks cover.
-fn Pass.loaded(self, plane: PlaneNumber) -> Size { @lanes[plane].placed * @job.block_size }
+fn Pass.loaded(self, plane: PlaneNumber) -> Int {
+  proved require @is_valid(), plane < @lanes.size
+
+  @lanes[plane].placed * @job.block_size
+}
 
 // Whether a plane's buffer could take its next block before `band` is printed.
 fn Pass.has_room(self, plane: PlaneNumber, band: Size) -> Bool {
+  proved require @is_valid(), plane < @lanes.size, band < @job.band_count
+
   demand = @job.planes[plane]
-  held = min(@loaded(plane) + @job.block_size, demand.file_size()) - demand.offsets[band]
-  held <= @lanes[plane].limit
+  bytes = min(@loaded(plane) + @job.block_size, demand.file_size()) - demand.offsets[band]
+  bytes <= @lanes[plane].limit
 }
 
 // Returns the home of each block of each plane.
 fn home_slots(job: Job, before: [PlaneNumber?], changed: PlaneNumber) -> List<List<Size>> {
+  proved require has_other_blocks(job, order_of(before), changed)
+  claim result.size == job.planes.size
+  claim every plane, slots in result { slots.size == job.blocks_of(plane) }
+
   var homes = List.filled(job.planes.size, List<Size>()), vacant = List<Size>()
   for slot, owner in before {
+    invariant homes.size == job.planes.size and every at in vacant { at < slot }
+    invariant every plane, slots in homes {
+      (plane == changed or slots.size == blocks_in(order_of(before[..slot]), plane))
+        and every at in slots { at < slot }
+    }
+
+    proof layout.finds_slot(before, slot)
+    prove before[..slot + 1][..slot] == before[..slot]
     if owner is some(plane) and plane != changed {
       homes[plane].push(slot)
     } else {
@@ -118,6 +211,13 @@ fn usable_counts(
   homes: [List<Size>],
   vacant: [Size],
 ) -> List<Size> {
+  proved require homes.size == job.planes.size
+  proved require every plane, slots in homes {
+    plane == changed or slots.size == job.blocks_of(plane)
+  }
+
+  claim result.size == job.band_count
+
   var counts = List<Size>(), reached = 0, count = 0
   for band in 0..job.band_count {
     for plane, demand in job.planes {
@@ -139,6 +239,9 @@ fn usable_counts(
 // Gives each of the changed plane's blocks the last vacant slot that's in time for it. Blocks that
 // are left without one get slot 0, and so go as early as their buffer allows.
 fn latest_slots(job: Job, changed: PlaneNumber, vacant: [Size], usable: [Size]) -> List<Size> {
+  require changed < job.planes.size, usable.size == job.band_count
+  claim result.size == job.blocks_of(changed)
+
   demand = job.planes[changed]
   var slots = List.filled(demand.file_size().ceil_div(job.block_size), Size(0)), left = vacant.size
   for index in reverse 0..slots.size {

@@ -65,3 +65,39 @@ proof fn holds_whole_blocks(job: Job, order: [PlaneNumber], count: Int, band: In
   prove job.planes[plane].offsets[band + 1].ceil_div(job.block_size)
     <= blocks_in(order[..count], plane)
 }
+
+// If a band is ready after `end` blocks but not after `count`, it needs one of those in between.
+proof fn waits_for_a_block(job: Job, order: [PlaneNumber], count: Int, band: Int, end: Int) {
+  require 0 <= count <= end <= order.size, 0 <= band < job.band_count
+  require every plane in order { plane < job.planes.size }
+  require not is_ready(job, order, count, band), is_ready(job, order, end, band)
+  claim any position in count..end { is_needed_by(job, order, position, band) }
+  decreases end
+
+  if is_ready(job, order, end - 1, band) {
+    waits_for_a_block(job, order, count, band, end - 1)
+  } else {
+    prove is_needed_by(job, order, end - 1, band)
+  }
+}
+
+proof fn reads_only_what_is_needed(
+  job: Job,
+  order: [PlaneNumber],
+  count: Int,
+  band: Int,
+  plane: Int,
+) {
+  require 0 <= count <= order.size, 0 <= band < job.band_count, 0 <= plane < job.planes.size
+  require every each in order { each < job.planes.size }
+  require every position in 0..count { is_needed_by(job, order, position, band) }
+  claim blocks_in(order[..count], plane)
+    <= job.planes[plane].offsets[band + 1].ceil_div(job.block_size)
+  claim held(job, order, count, band, plane) <= least_held(job, band, plane)
+  decreases count
+
+  if count > 0 {
+    reads_only_what_is_needed(job, order, count - 1, band, plane)
+    prove is_needed_by(job, order, count - 1, band)
+  }
+}

@@ -1,0 +1,98 @@
+// Terms and lemmas for the proofs in mend.stet.
+
+part of mend
+
+// Each plane has a lane, with a home for each of its blocks.
+spec fn Pass.is_valid(self) -> Bool {
+  @lanes.size == @job.planes.size
+    and every plane, lane in @lanes { lane.placed <= lane.homes.size == @job.blocks_of(plane) }
+}
+
+// Whether a plane has a block whose home has been reached, and room for it.
+spec fn Pass.can_take(self, plane: Int, slot: Size, band: Size) -> Bool {
+  0 <= plane < @lanes.size
+    and @lanes[plane].homes.get(@lanes[plane].placed) is some(home)
+    and home <= slot
+    and @held_after_next(plane, band) <= @lanes[plane].limit
+}
+
+spec fn Pass.held_after_next(self, plane: Int, band: Int) -> Int {
+  demand = @job.planes[plane]
+  min((@lanes[plane].placed + 1) * @job.block_size, demand.file_size()) - demand.offsets[band]
+}
+
+// The band that first needs a plane's next block.
+spec fn Pass.due_band(self, plane: Int) -> Int {
+  @job.planes[plane].band_at(@lanes[plane].placed * @job.block_size)
+}
+
+// The pattern has what's needed before `band`, and what its first `planes_done` planes need for it,
+// and no buffer has gone over its limit.
+spec fn is_mended_so_far(
+  job: Job,
+  pass: Pass,
+  pattern: [PlaneNumber?],
+  slot_count: Int,
+  limits: [Int],
+  band: Int,
+  planes_done: Int,
+) -> Bool {
+  placed = order_of(pattern)
+  identical(pass.job, job)
+    and pass.is_valid()
+    and pattern.size - placed.size + pass.spares_left == slot_count - job.total_blocks()
+    and (every plane in placed { plane < job.planes.size })
+    and (every plane, demand in job.planes {
+      pass.lanes[plane].placed == blocks_in(placed, plane)
+        and pass.lanes[plane].limit == limits[plane]
+        and demand.offsets[if plane < planes_done { band + 1 } else { band }]
+          <= blocks_in(placed, plane) * job.block_size
+        and held(job, placed, placed.size, band, plane) <= limits[plane]
+    })
+    and are_enough(job, placed, placed.size, limits)
+}
+
+// A block that has room in its buffer keeps the limits enough.
+proof fn one_more_is_placed(
+  job: Job,
+  placed: [PlaneNumber],
+  limits: [Int],
+  band: Int,
+  plane: PlaneNumber,
+) {
+  require 0 <= band < job.band_count, plane < job.planes.size, limits.size == job.planes.size
+  require are_enough(job, placed, placed.size, limits)
+  require every other, demand in job.planes {
+    demand.offsets[band] <= blocks_in(placed, other) * job.block_size
+      and held(job, placed, placed.size, band, other) <= limits[other]
+  }
+
+  require min((blocks_in(placed, plane) + 1) * job.block_size, job.planes[plane].file_size())
+      - job.planes[plane].offsets[band]
+    <= limits[plane]
+
+  spec longer = placed + [plane]
+  claim are_enough(job, longer, longer.size, limits)
+  claim every other in 0..job.planes.size {
+    held(job, longer, longer.size, band, other) <= limits[other]
+  }
+
+  prove every count in 0..=placed.size { longer[..count] == placed[..count] }
+  prove are_enough(job, longer, placed.size, limits)
+  prove every earlier in 0..band { is_ready(job, longer, placed.size, earlier) }
+  buffers.one_more_fits(job, longer, placed.size, band, limits, limits)
+}
+
+// A block that a band is waiting for takes no more room than any order has to give it.
+proof fn has_room_for_band(job: Job, band: Int, plane: Int, placed: Int) {
+  require 0 <= band < job.band_count, 0 <= plane < job.planes.size
+
+  spec demand = job.planes[plane]
+
+  require placed * job.block_size < demand.offsets[band + 1]
+
+  claim min((placed + 1) * job.block_size, demand.file_size()) - demand.offsets[band]
+    <= least_held(job, band, plane)
+
+  prove placed + 1 <= demand.offsets[band + 1].ceil_div(job.block_size)
+}
