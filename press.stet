@@ -1,15 +1,21 @@
 // Streams a bundle off the disk, band by band.
 
-import ./disk { Address, Disk }
+must only panic explicitly
+
+part proofs/press
+
+import ./buffers { are_enough, are_just_enough, bytes_read, held, is_ready, least_held }
+import ./disk { Address, Disk, finds_bytes }
 import ./job { Job, PlaneNumber }
-import ./layout { Layout }
+import ./layout { Layout, finds_block, finds_slot, order_of, position_of, starts_order }
+import ./order { blocks_in, has_every_block }
 
 // One band of the page. It borrows the press's buffers, so copy any bytes that you want to keep.
 pub type Band { pub readonly number: Size, buffers: [Buffer] }
 
 // Returns this band's bytes of one plane. Planes are numbered from 0, in their bundle's order.
 pub fn Band.plane(self, plane: PlaneNumber) -> [u8] {
-  require plane < @buffers.size
+  require plane < @plane_count()
 
   buffer = @buffers[plane]
   buffer.ring[buffer.start..buffer.start + buffer.band_size]
@@ -17,25 +23,82 @@ pub fn Band.plane(self, plane: PlaneNumber) -> [u8] {
 
 pub fn Band.plane_count(self) -> Size { @buffers.size }
 
+// Whether a band has just its own bytes of each plane, as they are on the disk.
+pub spec fn is_from(band: Band, disk: Disk, job: Job, layout: Layout) -> Bool {
+  band.number < job.band_count
+    and band.plane_count() == job.planes.size
+    and every plane, demand in job.planes {
+      band.plane(plane).size == demand.offsets[band.number + 1] - demand.offsets[band.number]
+        and every at, byte in band.plane(plane) {
+          byte == disk.byte_at(layout.blocks_of(plane), demand.offsets[band.number] + at)
+        }
+    }
+}
+
 // Visits the layout's slots in order, and prints each band as soon as all of it has been read.
 pub fn sweep<E>(edit disk: Disk, job: Job, layout: Layout, sizes: [Size], print: fn(Band) fails E)
     fails E {
+  proved require job.block_size == disk.block_size
+  proved require every address in layout.addresses { address < disk.block_count }
+  proved require has_every_block(job, order_of(layout.pattern))
+  proved require are_just_enough(job, order_of(layout.pattern), sizes)
+
+  // It prints each band once and in order, with the right bytes.
+  claim before deliver(band, _) {
+    band.number == deliver.calls.size and is_from(band, old disk, job, layout)
+  }
+
+  claim if succeeds { deliver.calls.size == job.band_count }
+
+  // The head only goes back to reach the first slot.
+  claim disk.meter.backward_seeks
+    <= old disk.meter.backward_seeks + backward_seeks_to_start(old disk, layout)
+
   var buffers = List.filled_by(sizes.size, plane => {
     Buffer { ring: List.filled(sizes[plane], u8(0)), unread: job.planes[plane].file_size() }
   })
 
   var slot = 0
   for number in 0..job.band_count {
+    invariant deliver.calls.size == number and has_swept(old disk, disk, layout, slot)
+    invariant are_filled(old disk, job, layout, sizes, buffers, slot)
+    invariant every plane, buffer in buffers {
+      buffer.offset(job, plane) + buffer.band_size == job.planes[plane].offsets[number]
+        and buffer.band_size <= buffer.held
+    }
+
     for plane, demand in job.planes {
+      invariant are_filled(old disk, job, layout, sizes, buffers, slot)
+      invariant every other, buffer in buffers {
+        if other < plane {
+          buffer.is_at_band(job, other, number)
+        } else {
+          buffer.offset(job, other) + buffer.band_size == job.planes[other].offsets[number]
+            and buffer.band_size <= buffer.held
+        }
+      }
+
+      proof fits_band(job, number, plane)
       buffers[plane].begin_band(demand.offsets[number + 1] - demand.offsets[number])
     }
 
     for waiting in 0..buffers.size {
+      invariant has_swept(old disk, disk, layout, slot)
+      invariant are_filled(old disk, job, layout, sizes, buffers, slot)
+      invariant are_ready(job, buffers, number, waiting)
+
       while buffers[waiting].held < buffers[waiting].band_size {
+        invariant has_swept(old disk, disk, layout, slot)
+        invariant are_filled(old disk, job, layout, sizes, buffers, slot)
+        invariant are_ready(job, buffers, number, waiting)
         decreases layout.pattern.size - slot
 
+        proof fits_slot(job, layout, sizes, slot, number, waiting)
         match layout.pattern[slot] {
-          some(plane) => buffers[plane].load(edit disk, layout.addresses[slot])
+          some(plane) => {
+            proof reads_slot(old disk, job, layout, slot, plane)
+            buffers[plane].load(edit disk, layout.addresses[slot])
+          }
           none => disk.pass_block(layout.addresses[slot])
         }
 
@@ -43,8 +106,15 @@ pub fn sweep<E>(edit disk: Disk, job: Job, layout: Layout, sizes: [Size], print:
       }
     }
 
-    print(Band { number, buffers })
+    deliver(Band { number, buffers }, print)
   }
+}
+
+// Every band goes through here, so that a claim can say which bands are printed.
+pub fn deliver<E>(band: Band, print: fn(Band) fails E) fails E { print(band) }
+
+pub spec fn backward_seeks_to_start(disk: Disk, layout: Layout) -> Int {
+  Int(layout.addresses.first() is some(first) and first < (disk.head else 0))
 }
 
 // A ring buffer that holds `held` bytes from `start` on. The first `band_size` never wrap around.
@@ -55,11 +125,15 @@ type Buffer {
   band_size: Size = 0,
   // How many of the file's bytes are still on the disk.
   unread: Size,
-}
+} where start + band_size <= ring.size, held <= ring.size
 
 // Drops the last band's bytes, and makes sure that the next band's will be in one piece. It moves
 // bytes only when a lap of the ring ends, so the time that takes is in proportion to the file.
 fn Buffer.begin_band(edit self, band_size: Size) {
+  require @band_size <= @held, band_size <= @ring.size
+  claim @band_size == band_size and @held == old @held - old @band_size
+  claim every at in 0..@held { @byte(at) == (old self).byte(old @band_size + at) }
+
   @start += @band_size
   @held -= @band_size
   @band_size = band_size
@@ -75,10 +149,15 @@ fn Buffer.begin_band(edit self, band_size: Size) {
 }
 
 fn Buffer.load(edit self, edit disk: Disk, address: Address) {
-  size = min(disk.block_size, @unread)
-  if size > @ring.size - @held { panic("a reported buffer size was too small") }
+  require address < disk.block_count
+  proved require @held + min(disk.block_size, @unread) <= @ring.size
+  claim @held - old @held == old @unread - @unread == min(disk.block_size, old @unread)
+  claim every at in 0..old @held { @byte(at) == (old self).byte(at) }
+  claim every at in old @held..@held { @byte(at) == disk.block(address)[at - old @held] }
+  claim disk.has_visited(old disk, address)
 
-  end = (@start + @held) % @ring.size
+  size = min(disk.block_size, @unread)
+  end = if @start + @held < @ring.size { @start + @held } else { @start + @held - @ring.size }
   before_wrap = min(size, @ring.size - end)
   @ring.edit_split(end, (edit front, edit back) => {
     disk.read_block_split(address, edit back[..before_wrap], edit front[..size - before_wrap])
