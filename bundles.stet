@@ -28,7 +28,7 @@ pub fn Volume.weave(edit self, name: Str, planes: [Plane], spare_percent: SpareP
 
   layout = fresh_layout(edit @space, job, spare_percent)
   @bundles[name] = Bundle { files, job, spare_percent, layout }
-  @move_into_layout(name)
+  @bundles[name].move_files(edit @disk, edit @files)
 }
 
 // Ends a bundle, and frees its spare blocks. Its files stay where they are.
@@ -91,21 +91,4 @@ fn fresh_layout(edit space: Space, job: Job, spare_percent: SparePercent) -> Lay
 
 fn with_spares(block_count: Size, spare_percent: SparePercent) -> Size {
   block_count + (block_count * spare_percent).ceil_div(100)
-}
-
-// Moves the blocks of a bundle's files to where its layout has them, and returns how many moved.
-fn Volume.move_into_layout(edit self, name: Str) -> ignorable Size {
-  bundle = @bundles[name]
-  var moves = List<Move>()
-  for plane, targets in take bundle.layout.blocks_by_plane(bundle.files.size) {
-    edit file = @files[bundle.files[plane]]
-    for index, source in file.blocks {
-      if source != targets[index] { moves.push(Move { source, target: targets[index] }) }
-    }
-
-    file.blocks = targets
-  }
-
-  @disk.move_blocks(moves)
-  moves.size
 }

@@ -32,7 +32,7 @@ pub fn Volume.replace_plane(
 
   // The file has no blocks to move. It's written last, as it may get slots that others are leaving.
   @files[plane.file] = File { size: bytes.size, blocks: [], bundle: name }
-  moved = @move_into_layout(name)
+  moved = bundle.move_files(edit @disk, edit @files)
   @disk.write_blocks(@files[plane.file].blocks, bytes)
   moved
 }
@@ -42,7 +42,7 @@ pub fn Volume.replace_plane(
 pub fn Volume.reweave(edit self, name: Str) -> ignorable Size fails Refusal {
   edit bundle = @bundles.get(name) else fail :no_such_bundle(name)
   bundle.lay_out_afresh(edit @space)
-  @move_into_layout(name)
+  bundle.move_files(edit @disk, edit @files)
 }
 
 fn Bundle.lay_out_afresh(edit self, edit space: Space) {

@@ -3,14 +3,14 @@
 
 pub module
 
-part bundles, reweaving
+part bundles, moving, reweaving, proofs/moving
 
 import ./buffers { smallest_buffers }
-import ./disk { Disk, Move }
+import ./disk { Disk, Move, are_separate, ascends }
 import ./job { Demand, Job }
-import ./layout { Layout }
+import ./layout { Layout, finds_slot, lists_blocks, order_of }
 import ./mend { mended }
-import ./order { fresh_order }
+import ./order { counts_every_block, fresh_order, has_every_block }
 import ./press
 import ./space { Space }
 
