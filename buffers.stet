@@ -17,9 +17,6 @@ pub fn smallest_buffers(job: Job, order: [PlaneNumber]) -> List<Size> {
   proved require has_every_block(job, order)
   claim are_just_enough(job, order, result)
 
-  // The press gets to print every band.
-  claim every band in 0..job.band_count { is_ready(job, order, order.size, band) }
-
   var loaded = List.filled(job.planes.size, Size(0)), peaks = List.filled(job.planes.size, Size(0))
   var position = 0
   for band in 0..job.band_count {
@@ -36,6 +33,8 @@ pub fn smallest_buffers(job: Job, order: [PlaneNumber]) -> List<Size> {
         decreases order.size - position
 
         prove not is_ready(job, order, position, band)
+        prove is_ready(job, order, order.size, band)
+        prove position < order.size
         prove every earlier in 0..band { is_ready(job, order, position, earlier) }
         spec peaks_before = peaks
         plane = order[position]
@@ -75,6 +74,8 @@ pub fn smallest_buffers(job: Job, order: [PlaneNumber]) -> List<Size> {
 pub spec fn are_just_enough(job: Job, order: [PlaneNumber], sizes: [Size]) -> Bool {
   sizes.size == job.planes.size
     and can_hold_bands(job, job.band_count, sizes)
+    // The press gets to print every band.
+    and (every band in 0..job.band_count { is_ready(job, order, order.size, band) })
     // No block that's read while the press is waiting overflows a buffer.
     and are_enough(job, order, order.size, sizes)
     // Each buffer gets completely full while the press is waiting.

@@ -21,21 +21,29 @@ pub fn Volume.weave(edit self, name: Str, planes: [Plane], spare_percent: SpareP
   job = @checked_job(planes)
 
   files = planes.map(plane => plane.file)
-  for file in files {
-    @space.release(@files[file].blocks)
-    @files[file].bundle = name
+  proof finds_files(self, files)
+  release_files(edit @space, @files, files, job)
+  bundle = Bundle {
+    files,
+    job,
+    spare_percent,
+    layout: fresh_layout(edit @space, job, spare_percent),
   }
 
-  layout = fresh_layout(edit @space, job, spare_percent)
-  @bundles[name] = Bundle { files, job, spare_percent, layout }
-  @bundles[name].move_files(edit @disk, edit @files)
+  set_bundle(edit @files, bundle.files, name)
+  bundle.move_files(edit @disk, edit @files)
+  @bundles[name] = bundle
+  proof stays_consistent(old self, @space, @files, @bundles, name)
 }
 
 // Ends a bundle, and frees its spare blocks. Its files stay where they are.
 pub fn Volume.unbundle(edit self, name: Str) fails Refusal {
+  proof finds_bundle(self, name)
   bundle = @bundles.swap_remove(name) else fail :no_such_bundle(name)
-  for file in bundle.files { @files[file].bundle = none }
+  set_bundle(edit @files, bundle.files, none)
+  proof lists_blocks(bundle.layout, none)
   @space.release(bundle.layout.spare_addresses())
+  proof stays_consistent_unbundled(old self, @space, @files, @bundles, name)
 }
 
 // Returns the names of all the bundles, sorted.
@@ -47,6 +55,7 @@ pub fn Volume.files_of(self, name: Str) -> List<Text> fails Refusal { @bundle(na
 // Returns the fewest bytes that each plane's buffer can have, for the press to print the bundle in
 // one forward pass over its blocks as they lie now.
 pub fn Volume.buffer_sizes(self, name: Str) -> List<Size> fails Refusal {
+  proof finds_bundle(self, name)
   bundle = @bundle(name)
   smallest_buffers(bundle.job, bundle.layout.order())
 }
@@ -54,6 +63,7 @@ pub fn Volume.buffer_sizes(self, name: Str) -> List<Size> fails Refusal {
 // Reads a bundle in one forward pass, through buffers of exactly `buffer_sizes`, and calls `print`
 // with each band in turn. It stops at the first call that fails.
 pub fn Volume.stream<E>(edit self, name: Str, print: fn(Band) fails E) fails Refusal | E {
+  proof finds_bundle(self, name)
   sizes = @buffer_sizes(name)
   bundle = @bundles[name]
   press.sweep(edit @disk, bundle.job, bundle.layout, sizes, print)
@@ -66,10 +76,34 @@ fn Volume.bundle(self, name: Str) -> read Bundle fails Refusal {
 }
 
 fn Volume.checked_job(self, planes: [Plane]) -> Job fails Refusal {
+  claim succeeds == @can_weave(planes)
+  claim if succeeds {
+    result.block_size == @disk.block_size
+      and result.planes.size == planes.size
+      and every number, plane in planes {
+        result.planes[number].has_needs(plane.needs)
+          and result.planes[number].file_size() == @files[plane.file].size
+      }
+  }
+
   first = planes.first() else fail :no_planes
   band_count = first.needs.size
   var demands = List<Demand>(), seen = Set<Text>()
-  for plane in planes {
+  for done, plane in planes {
+    invariant demands.size == done and every number, demand in demands {
+      @can_be_a_plane(planes[number], band_count)
+        and demand.has_needs(planes[number].needs)
+        and demand.file_size() == @files[planes[number].file].size
+    }
+
+    invariant every name: Text {
+      seen.has(name) == any earlier in 0..done { planes[earlier].file == name }
+    }
+
+    invariant every later in 0..done {
+      every earlier in 0..later { planes[earlier].file != planes[later].file }
+    }
+
     file = @file(plane.file)
     if file.bundle is not none { fail :in_a_bundle(plane.file) }
     if not seen.add(plane.file) { fail :listed_twice(plane.file) }
@@ -80,15 +114,78 @@ fn Volume.checked_job(self, planes: [Plane]) -> Job fails Refusal {
 }
 
 fn checked_demand(plane: Plane, file_size: Size, band_count: Size) -> Demand fails Refusal {
+  claim succeeds == (plane.needs.size == band_count and plane.needs.sum() == file_size)
+  claim if succeeds {
+    result.has_needs(plane.needs) and result.file_size() == file_size
+  }
+
   if plane.needs.size != band_count { fail :wrong_band_count(plane.file) }
   Demand.of(plane.needs, file_size) else fail :needs_differ_from_size(plane.file)
 }
 
+// Counts the blocks of a job's files as free, so that its layout can reuse them.
+fn release_files(edit space: Space, files: Map<Text, File>, names: [Text], job: Job) {
+  proved require are_apart(files, names), names.size == job.planes.size
+  proved require every plane, name in names {
+    files[name].blocks.size == job.blocks_of(plane) and are_used(files[name].blocks, space)
+  }
+
+  claim space.block_count == old space.block_count and space.free_count >= job.total_blocks()
+  claim every address in 0..space.block_count {
+    space.is_used(address)
+      == ((old space).is_used(address) and not is_in_files(address, files, names))
+  }
+
+  for done, name in names {
+    invariant space.block_count == old space.block_count
+    invariant space.free_count
+      >= job.planes[..done].sum(demand => demand.file_size().ceil_div(job.block_size))
+    invariant every address in 0..space.block_count {
+      space.is_used(address)
+        == ((old space).is_used(address) and not is_in_files(address, files, names[..done]))
+    }
+
+    prove every address in files[name].blocks { not is_in_files(address, files, names[..done]) }
+    proof adds_file(files, names, done)
+    space.release(files[name].blocks)
+  }
+}
+
+fn set_bundle(edit files: Map<Text, File>, names: [Text], bundle: Text?) {
+  proved require every name in names { files.has(name) }
+  claim every name in names { files.get(name) == File { ..(old files)[name], bundle } }
+  claim every other: Text {
+    names.has(other) or files.get(other) == (old files).get(other)
+  }
+
+  for done, name in names {
+    invariant every earlier in names[..done] {
+      files.get(earlier) == File { ..(old files)[earlier], bundle }
+    }
+
+    invariant every other: Text {
+      names[..done].has(other) or files.get(other) == (old files).get(other)
+    }
+
+    files[name].bundle = bundle
+  }
+}
+
 fn fresh_layout(edit space: Space, job: Job, spare_percent: SparePercent) -> Layout {
+  proved require job.total_blocks() <= space.free_count
+  claim space.has_taken(old space, result.addresses) and is_fresh(result, job)
+
   order = fresh_order(job)
-  Layout.spread(order, space.allocate(order.size, with_spares(order.size, spare_percent)))
+  proof counts_every_block(job, order)
+  proof buffers.first_need_is_best(job, order)
+  fresh = Layout.spread(order, space.allocate(order.size, with_spares(order.size, spare_percent)))
+  proof layout.keeps_first_need(fresh, job)
+  fresh
 }
 
 fn with_spares(block_count: Size, spare_percent: SparePercent) -> Size {
+  require block_count <= 2 * Size.max_items()
+  claim block_count <= result <= 2 * block_count
+
   block_count + (block_count * spare_percent).ceil_div(100)
 }

@@ -58,5 +58,13 @@ pub fn Job.block_count(self) -> Size {
   proved require @total_blocks() <= Size.largest()
   claim result == @total_blocks()
 
-  @planes.sum(demand => demand.file_size().ceil_div(@block_size))
+  var total: Size = 0
+  for done, demand in @planes {
+    invariant total == @planes[..done].sum(each => each.file_size().ceil_div(@block_size))
+
+    prove @planes[..done + 1].sum(each => each.file_size().ceil_div(@block_size)) <= @total_blocks()
+    total += demand.file_size().ceil_div(@block_size)
+  }
+
+  total
 }

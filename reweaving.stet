@@ -13,26 +13,25 @@ pub fn Volume.replace_plane(
   bytes: [u8],
   headroom: Size = 4,
 ) -> ignorable Size fails Refusal {
+  proof finds_file(self, plane.file)
   name = @file(plane.file).bundle else fail :not_in_a_bundle(plane.file)
-  number = @bundles[name].files.find(plane.file) else panic("a bundle lists each of its files")
+  proof finds_bundle(self, name)
+  number = @bundles[name].files.find(plane.file) else never
   var job = copy @bundles[name].job
 
   // allow(slow-guard): It looks at each plane once, and not at its bands.
   job.planes[number] = checked_demand(plane, bytes.size, job.band_count)
   @check_room(job.block_count(), @bundles[name].layout.addresses.size)
 
+  spec bundle_name = name
   edit bundle = @bundles[name]
   bundle.job = job
-  bundle.top_up_spares(edit @space)
-  if bundle.job.block_count() <= bundle.layout.pattern.size {
-    bundle.layout.set_pattern(mended(bundle.job, bundle.layout.pattern, number, headroom))
-  } else {
-    bundle.lay_out_afresh(edit @space)
-  }
+  bundle.mend(edit @space, number, headroom)
 
   // The file has no blocks to move. It's written last, as it may get slots that others are leaving.
   @files[plane.file] = File { size: bytes.size, blocks: [], bundle: name }
   moved = bundle.move_files(edit @disk, edit @files)
+  proof stays_consistent(old self, @space, @files, @bundles, bundle_name)
   @disk.write_blocks(@files[plane.file].blocks, bytes)
   moved
 }
@@ -40,18 +39,49 @@ pub fn Volume.replace_plane(
 // Weaves a bundle afresh, and returns how many blocks moved. That undoes the drift of any
 // replacements, spreads the spare blocks evenly again, and frees those that a shrunken plane left.
 pub fn Volume.reweave(edit self, name: Str) -> ignorable Size fails Refusal {
+  proof finds_bundle(self, name)
   edit bundle = @bundles.get(name) else fail :no_such_bundle(name)
   bundle.lay_out_afresh(edit @space)
-  bundle.move_files(edit @disk, edit @files)
+  moved = bundle.move_files(edit @disk, edit @files)
+  proof stays_consistent(old self, @space, @files, @bundles, name)
+  moved
+}
+
+// Fits the layout to a job in which one plane has changed.
+fn Bundle.mend(edit self, edit space: Space, changed: PlaneNumber, headroom: Size) {
+  proved require @can_be_laid_out(space), has_other_blocks(@job, order_of(@layout.pattern), changed)
+  proved require space.block_count * @job.block_size <= Size.max_items()
+  claim has_traded(old space, space, old @layout.addresses, @layout.addresses)
+  claim has_every_block(@job, order_of(@layout.pattern))
+  claim is_within_headroom(@job, order_of(@layout.pattern), headroom)
+
+  proof fit_on_disk(@layout.addresses, space)
+  @top_up_spares(edit space)
+  if @job.block_count() <= @layout.pattern.size {
+    proof fit_on_disk(@layout.addresses, space)
+    prove @layout.pattern.size * @job.block_size <= space.block_count * @job.block_size
+    @layout.set_pattern(mended(@job, @layout.pattern, changed, headroom))
+  } else {
+    @lay_out_afresh(edit space)
+    prove headroom * @job.block_size >= 0
+  }
 }
 
 fn Bundle.lay_out_afresh(edit self, edit space: Space) {
+  proved require @can_be_laid_out(space)
+  claim has_traded(old space, space, old @layout.addresses, @layout.addresses)
+  claim is_fresh(@layout, @job)
+
   space.release(@layout.addresses)
   @layout = fresh_layout(edit space, @job, @spare_percent)
 }
 
 // Extends the bundle over the free blocks just after it, until it has its share of spare ones.
 fn Bundle.top_up_spares(edit self, edit space: Space) {
+  proved require @can_be_laid_out(space), @job.total_blocks() <= 2 * Size.max_items()
+  claim has_traded(old space, space, old @layout.addresses, @layout.addresses)
+  claim @can_be_laid_out(space) and order_of(@layout.pattern) == order_of(old @layout.pattern)
+
   last = @layout.addresses.last() else return
   wanted = with_spares(@job.block_count(), @spare_percent) - @layout.addresses.size
   if wanted > 0 { @layout.add_spares(space.allocate_at(last + 1, wanted)) }

@@ -92,6 +92,7 @@ pub fn Space.allocate_at(edit self, start: Address, most: Size) -> List<Address>
 }
 
 pub fn Space.release(edit self, addresses: [Address]) {
+  proved require ascends(addresses), every address in addresses { @is_used(address) }
   claim (old self).has_taken(self, addresses)
 
   for done, address in addresses {
@@ -99,14 +100,9 @@ pub fn Space.release(edit self, addresses: [Address]) {
     invariant @free_count == old @free_count and @search_start <= old @search_start
     invariant free_before(@used, @block_count) == @free_count + done
     invariant @used.size == old @used.size
-    invariant every other in addresses[..done] { other < @block_count and is_set(old @used, other) }
     invariant every other in 0..@search_start { is_set(@used, other) }
     invariant every other in 0..@block_count {
       is_set(@used, other) == (is_set(old @used, other) and not addresses[..done].has(other))
-    }
-
-    if address >= @block_count or (@used[address / 64] >> (address % 64)) & 1 == 0 {
-      panic("a block was released twice")
     }
 
     spec before = @used

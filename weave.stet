@@ -3,14 +3,16 @@
 
 pub module
 
-part bundles, moving, reweaving, proofs/moving
+must only panic explicitly
 
-import ./buffers { smallest_buffers }
+part bundles, moving, reweaving, rules, proofs/moving, proofs/weave
+
+import ./buffers { is_within_headroom, smallest_buffers }
 import ./disk { Disk, Move, are_separate, ascends }
-import ./job { Demand, Job }
+import ./job { Demand, Job, PlaneNumber }
 import ./layout { Layout, finds_slot, lists_blocks, order_of }
-import ./mend { mended }
-import ./order { counts_every_block, fresh_order, has_every_block }
+import ./mend { has_other_blocks, mended }
+import ./order { blocks_in, counts_every_block, fresh_order, has_every_block }
 import ./press
 import ./space { Space }
 
@@ -53,6 +55,10 @@ Refusal is Shown {
 
 // A disk and the files on it.
 pub type Volume { disk: Disk, space: Space, files: Map<Text, File>, bundles: Map<Text, Bundle> }
+  claim @space.block_count == @disk.block_count
+  claim is_well_formed(@disk.block_size, @files, @bundles)
+  // No block is ever lost or given to two files.
+  claim are_accounted_for(@space, @files, @bundles)
 
 // A file's blocks are in ascending order, so that it can always be read in one forward pass.
 type File { size: Size, blocks: List<Address>, bundle: Text? = none }
@@ -89,6 +95,7 @@ pub fn Volume.addresses_of(self, name: Str) -> List<Address> fails Refusal { @fi
 // Creates a file, or overwrites it. A file in a bundle keeps its place and its needs, so it has to
 // keep its size too. To change those, use `replace_plane`.
 pub fn Volume.write(edit self, name: Str, bytes: [u8]) fails Refusal {
+  proof finds_file(self, name)
   if @files.get(name) is some(file) and file.bundle is not none {
     if bytes.size != file.size { fail :needs_differ_from_size(name) }
     @disk.write_blocks(file.blocks, bytes)
@@ -102,6 +109,7 @@ pub fn Volume.write(edit self, name: Str, bytes: [u8]) fails Refusal {
   blocks = @space.allocate(count, count)
   @disk.write_blocks(blocks, bytes)
   @files[name] = File { size: bytes.size, blocks }
+  proof stays_consistent_loose(old self, @space, @files, name)
 }
 
 pub fn Volume.read(edit self, name: Str) -> List<u8> fails Refusal {
@@ -114,8 +122,10 @@ pub fn Volume.read(edit self, name: Str) -> List<u8> fails Refusal {
 // than `out.size` only at the end of the file.
 pub fn Volume.read_at(edit self, name: Str, offset: Size, edit out: [u8]) -> Size fails Refusal {
   file = @files.get(name) else fail :no_such_file(name)
+  proof finds_file(self, name)
   if offset >= file.size { return 0 }
   size = min(out.size, file.size - offset)
+  prove file.size <= file.blocks.size * @disk.block_size
   @disk.read_blocks(file.blocks, offset, edit out[..size])
   size
 }
@@ -124,8 +134,10 @@ pub fn Volume.read_at(edit self, name: Str, offset: Size, edit out: [u8]) -> Siz
 pub fn Volume.remove(edit self, name: Str) fails Refusal {
   file = @files.get(name) else fail :no_such_file(name)
   if file.bundle is not none { fail :in_a_bundle(name) }
+  proof finds_file(self, name)
   @space.release(file.blocks)
   @files.swap_remove(name)
+  proof stays_consistent_loose(old self, @space, @files, name)
 }
 
 fn Volume.file(self, name: Str) -> read File fails Refusal {

@@ -91,10 +91,22 @@ proof fn lists_planes(layout: Layout, job: Job) {
   }
 
   prove every slot, address in layout.addresses {
-    if layout.pattern[slot] is some(plane) {
-      plane < job.planes.size and layout.blocks_of(plane).has(address)
-    }
+    layout.blocks_of(none).has(address)
+      or any plane in 0..job.planes.size { layout.blocks_of(plane).has(address) }
   } by {
-    finds_slot(layout.pattern, slot)
+    has_an_owner(layout, job.planes.size, slot)
+  }
+}
+
+proof fn has_an_owner(layout: Layout, plane_count: Size, slot: Int) {
+  require 0 <= slot < layout.pattern.size,
+    every plane in order_of(layout.pattern) { plane < plane_count }
+  claim layout.blocks_of(none).has(layout.addresses[slot])
+    or any plane in 0..plane_count { layout.blocks_of(plane).has(layout.addresses[slot]) }
+
+  finds_slot(layout.pattern, slot)
+  lists_blocks(layout, layout.pattern[slot])
+  if layout.pattern[slot] is some(plane) {
+    prove plane < plane_count and layout.blocks_of(plane).has(layout.addresses[slot])
   }
 }

@@ -1,0 +1,122 @@
+// The terms that a volume's claims are written in.
+
+part of weave
+
+// Whether the files and the bundles agree with each other.
+spec fn is_well_formed(
+  block_size: BlockSize,
+  files: Map<Text, File>,
+  bundles: Map<Text, Bundle>,
+) -> Bool {
+  opaque
+
+  every name: Text {
+    (if files.get(name) is some(file) { file.is_well_formed(name, block_size, bundles) })
+      and if bundles.get(name) is some(bundle) { bundle.is_well_formed(name, block_size, files) }
+  }
+}
+
+// A file has just enough blocks, and any bundle that it's in lists it.
+spec fn File.is_well_formed(
+  self,
+  name: Text,
+  block_size: BlockSize,
+  bundles: Map<Text, Bundle>,
+) -> Bool {
+  @blocks.size == @size.ceil_div(block_size)
+    and ascends(@blocks)
+    and if @bundle is some(owner) {
+      bundles.get(owner) is some(bundle) and bundle.files.has(name)
+    }
+}
+
+// A bundle's layout has every block of its job. Each plane is a different file, whose blocks are
+// where the layout has them.
+spec fn Bundle.is_well_formed(
+  self,
+  name: Text,
+  block_size: BlockSize,
+  files: Map<Text, File>,
+) -> Bool {
+  @job.block_size == block_size
+    and has_every_block(@job, order_of(@layout.pattern))
+    and @files.size == @job.planes.size
+    and are_different(@files)
+    and every plane, file_name in @files {
+      files.get(file_name) is some(file)
+        and file.bundle == name
+        and file.size == @job.planes[plane].file_size()
+        and file.blocks == @layout.blocks_of(plane)
+    }
+}
+
+spec fn are_accounted_for(
+  space: Space,
+  files: Map<Text, File>,
+  bundles: Map<Text, Bundle>,
+) -> Bool {
+  opaque
+
+  every address: Address { is_accounted_for(address, space, files, bundles) }
+}
+
+// A block is in use just if a file or a bundle has it. It's never in two files or two bundles, and
+// a bundle only shares it with one of its own files.
+spec fn is_accounted_for(
+  address: Address,
+  space: Space,
+  files: Map<Text, File>,
+  bundles: Map<Text, Bundle>,
+) -> Bool {
+  opaque
+
+  (space.is_used(address) == any name: Text {
+    file_has(files, name, address) or bundle_has(bundles, name, address)
+  })
+    and every name: Text {
+      every other: Text {
+        (if file_has(files, name, address) and file_has(files, other, address) { name == other })
+          and (if bundle_has(bundles, name, address) and bundle_has(bundles, other, address) {
+            name == other
+          })
+          and if file_has(files, name, address) and bundle_has(bundles, other, address) {
+            files.get(name)?.bundle == other
+          }
+      }
+    }
+}
+
+spec fn file_has(files: Map<Text, File>, name: Text, address: Address) -> Bool {
+  opaque
+
+  files.get(name) is some(file) and file.blocks.has(address)
+}
+
+spec fn bundle_has(bundles: Map<Text, Bundle>, name: Text, address: Address) -> Bool {
+  opaque
+
+  bundles.get(name) is some(bundle) and bundle.layout.addresses.has(address)
+}
+
+// Whether these planes can be made a bundle.
+spec fn Volume.can_weave(self, planes: [Plane]) -> Bool {
+  planes.size > 0
+    and (every plane in planes { @can_be_a_plane(plane, planes[0].needs.size) })
+    and every later in 0..planes.size {
+      every earlier in 0..later { planes[earlier].file != planes[later].file }
+    }
+}
+
+spec fn Volume.can_be_a_plane(self, plane: Plane, band_count: Int) -> Bool {
+  @files.get(plane.file) is some(file)
+    and file.bundle is none
+    and plane.needs.size == band_count
+    and plane.needs.sum() == file.size
+}
+
+// Whether a layout has all of a job's blocks by first need, and so needs the smallest buffers.
+spec fn is_fresh(layout: Layout, job: Job) -> Bool {
+  has_every_block(job, order_of(layout.pattern))
+    and layout.is_by_first_need(job)
+    and is_within_headroom(job, order_of(layout.pattern), 0)
+}
