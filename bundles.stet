@@ -17,6 +17,10 @@ type Bundle { files: List<Text>, job: Job, spare_percent: SparePercent, layout: 
 // It's never refused for lack of space: on a crowded disk, it sets aside fewer spare blocks.
 pub fn Volume.weave(edit self, name: Str, planes: [Plane], spare_percent: SparePercent = 5)
     fails Refusal {
+  claim succeeds == (not (old @bundles).has(name) and (old self).can_weave(planes))
+  claim if fails { identical(self, old self) }
+  claim @keeps_files(old self)
+
   if @bundles.has(name) { fail :bundle_exists(name) }
   job = @checked_job(planes)
 
@@ -34,10 +38,15 @@ pub fn Volume.weave(edit self, name: Str, planes: [Plane], spare_percent: SpareP
   bundle.move_files(edit @disk, edit @files)
   @bundles[name] = bundle
   proof stays_consistent(old self, @space, @files, @bundles, name)
+  proof move_keeps_files(old self, self, name, none)
 }
 
 // Ends a bundle, and frees its spare blocks. Its files stay where they are.
 pub fn Volume.unbundle(edit self, name: Str) fails Refusal {
+  claim succeeds == (old @bundles).has(name)
+  claim if fails { identical(self, old self) }
+  claim @keeps_files(old self)
+
   proof finds_bundle(self, name)
   bundle = @bundles.swap_remove(name) else fail :no_such_bundle(name)
   set_bundle(edit @files, bundle.files, none)
@@ -63,9 +72,11 @@ pub fn Volume.buffer_sizes(self, name: Str) -> List<Size> fails Refusal {
 // Reads a bundle in one forward pass, through buffers of exactly `buffer_sizes`, and calls `print`
 // with each band in turn. It stops at the first call that fails.
 pub fn Volume.stream<E>(edit self, name: Str, print: fn(Band) fails E) fails Refusal | E {
+  claim @keeps_files(old self)
+
   proof finds_bundle(self, name)
+  bundle = @bundles.get(name) else fail :no_such_bundle(name)
   sizes = @buffer_sizes(name)
-  bundle = @bundles[name]
   press.sweep(edit @disk, bundle.job, bundle.layout, sizes, print)
 }
 

@@ -42,12 +42,12 @@ pub spec fn Disk.block(self, address: Int) -> [u8] { block_of(@bytes, @block_siz
 
 // A byte of the string that these blocks make.
 pub spec fn Disk.byte_at(self, addresses: [Address], at: Int) -> u8 {
-  @block(addresses.get(at / @block_size) else 0).get(at % @block_size) else 0
+  byte_of(@bytes, @block_size, addresses, at)
 }
 
-// Whether that string starts with these bytes.
-pub spec fn Disk.holds(self, addresses: [Address], bytes: [u8]) -> Bool {
-  every at, byte in bytes { @byte_at(addresses, at) == byte }
+// The first `size` bytes of that string.
+pub spec fn Disk.bytes_in(self, addresses: [Address], size: Size) -> [u8] {
+  bytes_of(@bytes, @block_size, addresses, size)
 }
 
 // Whether these are just enough blocks of this disk for `size` bytes, and in ascending order.
@@ -147,7 +147,7 @@ pub fn Disk.read_blocks(edit self, addresses: [Address], offset: Size, edit out:
 
 pub fn Disk.write_blocks(edit self, addresses: [Address], bytes: [u8]) {
   proved require @fits(addresses, bytes.size)
-  claim @holds(addresses, bytes)
+  claim @bytes_in(addresses, bytes.size) == bytes
   claim every other in 0..@block_count {
     addresses.has(other) or @block(other) == (old self).block(other)
   }

@@ -35,86 +35,124 @@ pub spec fn is_from(band: Band, disk: Disk, job: Job, layout: Layout) -> Bool {
     }
 }
 
+// Whether a band is being printed from buffers of exactly these sizes.
+pub spec fn has_buffers(band: Band, sizes: [Size]) -> Bool {
+  band.buffers.size == sizes.size
+    and every plane, buffer in band.buffers { buffer.ring.size == sizes[plane] }
+}
+
+// Whether a layout has all of a job on this disk, and these are the buffer sizes for it.
+pub spec fn can_sweep(disk: Disk, job: Job, layout: Layout, sizes: [Size]) -> Bool {
+  job.block_size == disk.block_size
+    and (every address in layout.addresses { address < disk.block_count })
+    and has_every_block(job, order_of(layout.pattern))
+    and are_just_enough(job, order_of(layout.pattern), sizes)
+}
+
 // Visits the layout's slots in order, and prints each band as soon as all of it has been read.
 pub fn sweep<E>(edit disk: Disk, job: Job, layout: Layout, sizes: [Size], print: fn(Band) fails E)
     fails E {
-  proved require job.block_size == disk.block_size
-  proved require every address in layout.addresses { address < disk.block_count }
-  proved require has_every_block(job, order_of(layout.pattern))
-  proved require are_just_enough(job, order_of(layout.pattern), sizes)
+  proved require can_sweep(disk, job, layout, sizes)
 
   // It prints each band once and in order, with the right bytes.
   claim before deliver(band, _) {
-    band.number == deliver.calls.size and is_from(band, old disk, job, layout)
+    band.number == deliver.calls.size
+      and is_from(band, old disk, job, layout)
+      and has_buffers(band, sizes)
   }
 
   claim if succeeds { deliver.calls.size == job.band_count }
 
   // The head only goes back to reach the first slot.
   claim disk.meter.backward_seeks
-    <= old disk.meter.backward_seeks + backward_seeks_to_start(old disk, layout)
+    <= old disk.meter.backward_seeks + backward_seeks_to(old disk, layout, 0)
 
-  var buffers = List.filled_by(sizes.size, plane => {
-    Buffer { ring: List.filled(sizes[plane], u8(0)), unread: job.planes[plane].file_size() }
-  })
-
-  var slot = 0
+  var buffers = empty_buffers(job, sizes), slot: Size = 0
   for number in 0..job.band_count {
-    invariant deliver.calls.size == number and has_swept(old disk, disk, layout, slot)
+    invariant deliver.calls.size == number and has_swept(old disk, disk, layout, 0, slot)
     invariant are_filled(old disk, job, layout, sizes, buffers, slot)
-    invariant every plane, buffer in buffers {
-      buffer.offset(job, plane) + buffer.band_size == job.planes[plane].offsets[number]
-        and buffer.band_size <= buffer.held
-    }
+    invariant are_before_band(job, buffers, number, 0)
 
-    for plane, demand in job.planes {
-      invariant are_filled(old disk, job, layout, sizes, buffers, slot)
-      invariant every other, buffer in buffers {
-        if other < plane {
-          buffer.is_at_band(job, other, number)
-        } else {
-          buffer.offset(job, other) + buffer.band_size == job.planes[other].offsets[number]
-            and buffer.band_size <= buffer.held
-        }
-      }
-
-      proof fits_band(job, number, plane)
-      buffers[plane].begin_band(demand.offsets[number + 1] - demand.offsets[number])
-    }
-
-    for waiting in 0..buffers.size {
-      invariant has_swept(old disk, disk, layout, slot)
-      invariant are_filled(old disk, job, layout, sizes, buffers, slot)
-      invariant are_ready(job, buffers, number, waiting)
-
-      while buffers[waiting].held < buffers[waiting].band_size {
-        invariant has_swept(old disk, disk, layout, slot)
-        invariant are_filled(old disk, job, layout, sizes, buffers, slot)
-        invariant are_ready(job, buffers, number, waiting)
-        decreases layout.pattern.size - slot
-
-        proof fits_slot(job, layout, sizes, slot, number, waiting)
-        match layout.pattern[slot] {
-          some(plane) => {
-            proof reads_slot(old disk, job, layout, slot, plane)
-            buffers[plane].load(edit disk, layout.addresses[slot])
-          }
-          none => disk.pass_block(layout.addresses[slot])
-        }
-
-        slot += 1
-      }
-    }
-
+    slot = read_band(edit disk, job, layout, sizes, edit buffers, number, slot)
     deliver(Band { number, buffers }, print)
   }
+}
+
+fn empty_buffers(job: Job, sizes: [Size]) -> List<Buffer> {
+  proved require sizes.size == job.planes.size
+  claim result.size == sizes.size and every plane, buffer in result {
+    buffer.ring.size == sizes[plane]
+      and buffer.held == 0
+      and buffer.band_size == 0
+      and buffer.unread == job.planes[plane].file_size()
+  }
+
+  List.filled_by(sizes.size, plane => {
+    Buffer { ring: List.filled(sizes[plane], u8(0)), unread: job.planes[plane].file_size() }
+  })
+}
+
+// Drops the last band from the buffers, and reads from slot `start` on until they have all of this
+// one. Returns the next slot.
+fn read_band(
+  edit disk: Disk,
+  job: Job,
+  layout: Layout,
+  sizes: [Size],
+  edit buffers: [Buffer],
+  number: Size,
+  start: Size,
+) -> Size {
+  proved require can_sweep(disk, job, layout, sizes),
+    number < job.band_count,
+    start <= layout.pattern.size
+  proved require are_filled(disk, job, layout, sizes, buffers, start),
+    are_before_band(job, buffers, number, 0)
+  claim has_swept(old disk, disk, layout, start, result)
+  claim are_filled(disk, job, layout, sizes, buffers, result)
+    and are_ready(job, buffers, number, buffers.size)
+
+  for plane, demand in job.planes {
+    invariant are_filled(disk, job, layout, sizes, buffers, start)
+    invariant are_before_band(job, buffers, number, plane)
+
+    proof fits_band(job, number, plane)
+    buffers[plane].begin_band(demand.offsets[number + 1] - demand.offsets[number])
+  }
+
+  var slot: Size = start
+  for waiting in 0..buffers.size {
+    invariant has_swept(old disk, disk, layout, start, slot)
+    invariant are_filled(old disk, job, layout, sizes, buffers, slot)
+    invariant are_ready(job, buffers, number, waiting)
+
+    while buffers[waiting].held < buffers[waiting].band_size {
+      invariant has_swept(old disk, disk, layout, start, slot)
+      invariant are_filled(old disk, job, layout, sizes, buffers, slot)
+      invariant are_ready(job, buffers, number, waiting)
+      decreases layout.pattern.size - slot
+
+      proof fits_slot(job, layout, sizes, slot, number, waiting)
+      match layout.pattern[slot] {
+        some(plane) => {
+          proof reads_slot(old disk, job, layout, slot, plane)
+          buffers[plane].load(edit disk, layout.addresses[slot])
+        }
+        none => disk.pass_block(layout.addresses[slot])
+      }
+
+      slot += 1
+    }
+  }
+
+  slot
 }
 
 // Every band goes through here, so that a claim can say which bands are printed.
 pub fn deliver<E>(band: Band, print: fn(Band) fails E) fails E { print(band) }
 
-pub spec fn backward_seeks_to_start(disk: Disk, layout: Layout) -> Int {
-  Int(layout.addresses.first() is some(first) and first < (disk.head else 0))
+pub spec fn backward_seeks_to(disk: Disk, layout: Layout, slot: Int) -> Int {
+  Int(layout.addresses.get(slot) is some(address) and address < (disk.head else 0))
 }
 
 // A ring buffer that holds `held` bytes from `start` on. The first `band_size` never wrap around.

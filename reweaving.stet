@@ -13,6 +13,10 @@ pub fn Volume.replace_plane(
   bytes: [u8],
   headroom: Size = 4,
 ) -> ignorable Size fails Refusal {
+  claim succeeds == (old self).can_replace(plane, bytes.size)
+  claim if succeeds { @contents(plane.file) == bytes } else { identical(self, old self) }
+  claim @keeps_other_files(old self, plane.file)
+
   proof finds_file(self, plane.file)
   name = @file(plane.file).bundle else fail :not_in_a_bundle(plane.file)
   proof finds_bundle(self, name)
@@ -32,18 +36,27 @@ pub fn Volume.replace_plane(
   @files[plane.file] = File { size: bytes.size, blocks: [], bundle: name }
   moved = bundle.move_files(edit @disk, edit @files)
   proof stays_consistent(old self, @space, @files, @bundles, bundle_name)
+  proof move_keeps_files(old self, self, bundle_name, plane.file)
+  proof finds_file(self, plane.file)
+  spec unwritten = self
   @disk.write_blocks(@files[plane.file].blocks, bytes)
+  proof write_keeps_others(unwritten, self, plane.file)
   moved
 }
 
 // Weaves a bundle afresh, and returns how many blocks moved. That undoes the drift of any
 // replacements, spreads the spare blocks evenly again, and frees those that a shrunken plane left.
 pub fn Volume.reweave(edit self, name: Str) -> ignorable Size fails Refusal {
+  claim succeeds == (old @bundles).has(name)
+  claim if fails { identical(self, old self) }
+  claim @keeps_files(old self)
+
   proof finds_bundle(self, name)
   edit bundle = @bundles.get(name) else fail :no_such_bundle(name)
   bundle.lay_out_afresh(edit @space)
   moved = bundle.move_files(edit @disk, edit @files)
   proof stays_consistent(old self, @space, @files, @bundles, name)
+  proof move_keeps_files(old self, self, name, none)
   moved
 }
 

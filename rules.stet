@@ -2,6 +2,20 @@
 
 part of weave
 
+// The bytes that the disk has for a file, or none if there's no such file.
+pub spec fn Volume.contents(self, name: Text) -> [u8]? {
+  if @files.get(name) is some(file) { @disk.bytes_in(file.blocks, file.size) } else { none }
+}
+
+// Whether there are the same files as in `before`, with the same bytes.
+pub spec fn Volume.keeps_files(self, before: Volume) -> Bool {
+  every name: Text { @contents(name) == before.contents(name) }
+}
+
+pub spec fn Volume.keeps_other_files(self, before: Volume, changed: Text) -> Bool {
+  every name: Text { name == changed or @contents(name) == before.contents(name) }
+}
+
 // Whether the files and the bundles agree with each other.
 spec fn is_well_formed(
   block_size: BlockSize,
@@ -98,6 +112,13 @@ spec fn bundle_has(bundles: Map<Text, Bundle>, name: Text, address: Address) -> 
   bundles.get(name) is some(bundle) and bundle.layout.addresses.has(address)
 }
 
+// A file in a bundle has to keep its size. Any other has to fit in its own blocks and the free
+// ones.
+spec fn Volume.can_write(self, name: Text, size: Size) -> Bool {
+  if @files.get(name) is some(file) and file.bundle is not none { return size == file.size }
+  size <= (@free_blocks() + (@files.get(name)?.blocks.size else 0)) * @block_size()
+}
+
 // Whether these planes can be made a bundle.
 spec fn Volume.can_weave(self, planes: [Plane]) -> Bool {
   planes.size > 0
@@ -112,6 +133,20 @@ spec fn Volume.can_be_a_plane(self, plane: Plane, band_count: Int) -> Bool {
     and file.bundle is none
     and plane.needs.size == band_count
     and plane.needs.sum() == file.size
+}
+
+// A new plane has to fit in its old blocks, its bundle's spare ones and the free ones.
+spec fn Volume.can_replace(self, plane: Plane, size: Size) -> Bool {
+  @files.get(plane.file) is some(file)
+    and file.bundle is some(name)
+    and @bundles.get(name) is some(bundle)
+    and plane.needs.size == bundle.job.band_count
+    and plane.needs.sum() == size
+    and size.ceil_div(@block_size())
+      <= file.blocks.size
+        + bundle.layout.addresses.size
+        - bundle.job.total_blocks()
+        + @free_blocks()
 }
 
 // Whether a layout has all of a job's blocks by first need, and so needs the smallest buffers.

@@ -8,7 +8,7 @@ must only panic explicitly
 part bundles, moving, reweaving, rules, proofs/moving, proofs/weave
 
 import ./buffers { is_within_headroom, smallest_buffers }
-import ./disk { Disk, Move, are_separate, ascends }
+import ./disk { Disk, Move, are_separate, ascends, same_blocks_same_bytes }
 import ./job { Demand, Job, PlaneNumber }
 import ./layout { Layout, finds_slot, lists_blocks, order_of }
 import ./mend { has_other_blocks, mended }
@@ -66,6 +66,8 @@ type File { size: Size, blocks: List<Address>, bundle: Text? = none }
 // Makes an empty volume. Its disk takes `block_size * block_count` bytes of memory.
 pub fn Volume.new(block_size: BlockSize, block_count: Size) -> Volume {
   require block_count <= Size.max_items() / block_size
+  claim result.block_size() == block_size and result.free_blocks() == block_count
+  claim every name: Text { result.contents(name) is none }
 
   Volume {
     disk: Disk(block_size, block_count),
@@ -82,12 +84,20 @@ pub fn Volume.free_blocks(self) -> Size { @space.free_count }
 pub fn Volume.meter(self) -> Meter { @disk.meter }
 
 // Zeroes the meter and parks the head, so that reaching the next block doesn't count as a seek.
-pub fn Volume.reset_meter(edit self) { @disk.reset_meter() }
+pub fn Volume.reset_meter(edit self) {
+  claim @keeps_files(old self)
+
+  @disk.reset_meter()
+}
 
 // Returns the names of all the files, sorted.
 pub fn Volume.file_names(self) -> List<Text> { @files.keys().sorted() }
 
-pub fn Volume.size_of(self, name: Str) -> Size fails Refusal { @file(name).size }
+pub fn Volume.size_of(self, name: Str) -> Size fails Refusal {
+  claim if @contents(name) is some(bytes) { succeeds and result == bytes.size } else { fails }
+
+  @file(name).size
+}
 
 // Returns where each of a file's blocks is on the disk.
 pub fn Volume.addresses_of(self, name: Str) -> List<Address> fails Refusal { @file(name).blocks }
@@ -95,10 +105,15 @@ pub fn Volume.addresses_of(self, name: Str) -> List<Address> fails Refusal { @fi
 // Creates a file, or overwrites it. A file in a bundle keeps its place and its needs, so it has to
 // keep its size too. To change those, use `replace_plane`.
 pub fn Volume.write(edit self, name: Str, bytes: [u8]) fails Refusal {
+  claim succeeds == (old self).can_write(name, bytes.size)
+  claim if succeeds { @contents(name) == bytes } else { identical(self, old self) }
+  claim @keeps_other_files(old self, name)
+
   proof finds_file(self, name)
   if @files.get(name) is some(file) and file.bundle is not none {
     if bytes.size != file.size { fail :needs_differ_from_size(name) }
     @disk.write_blocks(file.blocks, bytes)
+    proof write_keeps_others(old self, self, name)
     return
   }
 
@@ -110,9 +125,18 @@ pub fn Volume.write(edit self, name: Str, bytes: [u8]) fails Refusal {
   @disk.write_blocks(blocks, bytes)
   @files[name] = File { size: bytes.size, blocks }
   proof stays_consistent_loose(old self, @space, @files, name)
+  proof write_keeps_others(old self, self, name)
 }
 
 pub fn Volume.read(edit self, name: Str) -> List<u8> fails Refusal {
+  claim if (old self).contents(name) is some(bytes) {
+    succeeds and result == bytes
+  } else {
+    fails and identical(self, old self)
+  }
+
+  claim @keeps_files(old self)
+
   var bytes = List.filled(@file(name).size, u8(0))
   _ = @read_at(name, 0, edit bytes)
   bytes
@@ -121,6 +145,16 @@ pub fn Volume.read(edit self, name: Str) -> List<u8> fails Refusal {
 // Fills `out` with a file's bytes from `offset` on, and returns how many there were. That's less
 // than `out.size` only at the end of the file.
 pub fn Volume.read_at(edit self, name: Str, offset: Size, edit out: [u8]) -> Size fails Refusal {
+  claim if (old self).contents(name) is some(bytes) {
+    succeeds and result == min(out.size, max(bytes.size - offset, 0)) and every at, byte in out {
+      byte == if at < result { bytes[offset + at] } else { (old out)[at] }
+    }
+  } else {
+    fails and identical(self, old self)
+  }
+
+  claim @keeps_files(old self)
+
   file = @files.get(name) else fail :no_such_file(name)
   proof finds_file(self, name)
   if offset >= file.size { return 0 }
@@ -132,6 +166,10 @@ pub fn Volume.read_at(edit self, name: Str, offset: Size, edit out: [u8]) -> Siz
 
 // Refuses a file that's in a bundle, since its job would then print with an ink missing.
 pub fn Volume.remove(edit self, name: Str) fails Refusal {
+  claim succeeds == ((old @files).get(name) is some(found) and found.bundle is none)
+  claim if succeeds { @contents(name) is none } else { identical(self, old self) }
+  claim @keeps_other_files(old self, name)
+
   file = @files.get(name) else fail :no_such_file(name)
   if file.bundle is not none { fail :in_a_bundle(name) }
   proof finds_file(self, name)

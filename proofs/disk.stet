@@ -15,6 +15,37 @@ spec fn block_of(bytes: [u8], block_size: BlockSize, address: Int) -> [u8] {
   }
 }
 
+spec fn byte_of(bytes: [u8], block_size: BlockSize, addresses: [Address], at: Int) -> u8 {
+  block_of(bytes, block_size, addresses.get(at / block_size) else 0).get(at % block_size) else 0
+}
+
+spec fn bytes_of(bytes: [u8], block_size: BlockSize, addresses: [Address], size: Size) -> [u8] {
+  opaque
+
+  claim result.size == size
+  claim every at, byte in result { byte == byte_of(bytes, block_size, addresses, at) }
+
+  range_list(0, size).map(at => byte_of(bytes, block_size, addresses, at))
+}
+
+// Blocks with the same bytes make the same string, wherever they are.
+pub proof fn same_blocks_same_bytes(
+  before: Disk,
+  sources: [Address],
+  after: Disk,
+  targets: [Address],
+  size: Size,
+) {
+  require before.block_size == after.block_size
+  require sources.size == targets.size == size.ceil_div(before.block_size)
+  require every index, source in sources { after.block(targets[index]) == before.block(source) }
+  claim after.bytes_in(targets, size) == before.bytes_in(sources, size)
+
+  prove every at in 0..size { after.byte_at(targets, at) == before.byte_at(sources, at) } by {
+    prove 0 <= at / before.block_size < sources.size
+  }
+}
+
 proof fn finds_block(disk: Disk, address: Int) {
   require 0 <= address < disk.block_count
 

@@ -57,15 +57,27 @@ spec fn are_ready(job: Job, buffers: [Buffer], band: Int, planes_done: Int) -> B
   }
 }
 
-// The head has gone over the slots before `slot`.
-spec fn has_swept(before: Disk, now: Disk, layout: Layout, slot: Int) -> Bool {
-  0 <= slot <= layout.addresses.size
-    and if slot == 0 {
+// The first `planes_done` buffers start at this band, and the others have all of the one before.
+spec fn are_before_band(job: Job, buffers: [Buffer], band: Int, planes_done: Int) -> Bool {
+  every plane, buffer in buffers {
+    if plane < planes_done {
+      buffer.is_at_band(job, plane, band)
+    } else {
+      buffer.offset(job, plane) + buffer.band_size == job.planes[plane].offsets[band]
+        and buffer.band_size <= buffer.held
+    }
+  }
+}
+
+// The head has gone to slot `start`, and then forward over those before `end`.
+spec fn has_swept(before: Disk, now: Disk, layout: Layout, start: Int, end: Int) -> Bool {
+  0 <= start <= end <= layout.addresses.size
+    and if start == end {
       now.head == before.head and now.meter.backward_seeks == before.meter.backward_seeks
     } else {
-      now.head == layout.addresses[slot - 1] + 1
+      now.head == layout.addresses[end - 1] + 1
         and now.meter.backward_seeks
-          == before.meter.backward_seeks + backward_seeks_to_start(before, layout)
+          == before.meter.backward_seeks + backward_seeks_to(before, layout, start)
     }
 }
 

@@ -412,3 +412,92 @@ proof fn stays_consistent_unbundled(
       == (before.space.is_used(address) and not bundle.layout.blocks_of(none).has(address))
   }
 }
+
+// Whether a file's blocks have the bytes that they had, wherever they now are.
+spec fn keeps_blocks(before: Volume, after: Volume, name: Text) -> Bool {
+  if before.files.get(name) is some(was) {
+    after.files.get(name) is some(now)
+      and now.size == was.size
+      and every index, source in was.blocks {
+        now.blocks.get(index) is some(target)
+          and after.disk.block(target) == before.disk.block(source)
+      }
+  } else {
+    not after.files.has(name)
+  }
+}
+
+proof fn keeps_contents(before: Volume, after: Volume, name: Text) {
+  require after.disk.block_size == before.disk.block_size, keeps_blocks(before, after, name)
+  claim after.contents(name) == before.contents(name)
+
+  finds_file(before, name)
+  finds_file(after, name)
+  if before.files.get(name) is some(was) and after.files.get(name) is some(now) {
+    same_blocks_same_bytes(before.disk, was.blocks, after.disk, now.blocks, was.size)
+  }
+}
+
+// Writing to one file's blocks leaves the other files alone.
+proof fn write_keeps_others(before: Volume, after: Volume, name: Text) {
+  require after.disk.block_size == before.disk.block_size
+  require every other: Text {
+    other == name or after.files.get(other) == before.files.get(other)
+  }
+
+  require every address in 0..after.disk.block_count {
+    blocks_of(after.files, name).has(address)
+      or after.disk.block(address) == before.disk.block(address)
+  }
+
+  claim after.keeps_other_files(before, name)
+
+  prove every other: Text {
+    if other != name { after.contents(other) == before.contents(other) }
+  } by {
+    finds_file(after, other)
+    if after.files.has(name) and after.files.has(other) { files_are_disjoint(after, other, name) }
+    keeps_contents(before, after, other)
+  }
+}
+
+// Whether moving a bundle's files has changed no other file, and no block outside its layout.
+spec fn is_moved(before: Volume, after: Volume, name: Text) -> Bool {
+  after.disk.block_size == before.disk.block_size
+    and after.bundles.get(name) is some(bundle)
+    and (every other: Text {
+      bundle.files.has(other) or after.files.get(other) == before.files.get(other)
+    })
+    and every address in 0..after.disk.block_count {
+      bundle.layout.addresses.has(address)
+        or after.disk.block(address) == before.disk.block(address)
+    }
+}
+
+// Such a move keeps every file's bytes, if it takes those of the bundle's own files along.
+proof fn move_keeps_files(before: Volume, after: Volume, name: Text, changed: Text?) {
+  require is_moved(before, after, name)
+  require every each in after.bundles[name].files {
+    each == changed or keeps_blocks(before, after, each)
+  }
+
+  claim every other: Text {
+    other == changed or after.contents(other) == before.contents(other)
+  }
+
+  spec bundle = after.bundles[name]
+  prove every other: Text {
+    if other != changed { after.contents(other) == before.contents(other) }
+  } by {
+    finds_file(after, other)
+    if after.files.get(other) is some(file) and not bundle.files.has(other) {
+      prove every address in file.blocks { not bundle.layout.addresses.has(address) } by {
+        prove is_accounted_for(address, after.space, after.files, after.bundles)
+        prove file_has(after.files, other, address)
+        prove not bundle_has(after.bundles, name, address)
+      }
+    }
+
+    keeps_contents(before, after, other)
+  }
+}
