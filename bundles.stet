@@ -19,7 +19,10 @@ pub fn Volume.weave(edit self, name: Str, planes: [Plane], spare_percent: SpareP
     fails Refusal {
   claim succeeds == (not (old @bundles).has(name) and (old self).can_weave(planes))
   claim if fails { identical(self, old self) }
-  claim @keeps_files(old self)
+  claim @keeps_files(old self) and @keeps_other_bundles(old self, name)
+  claim if succeeds {
+    @has_planes(name, planes) and @is_by_first_need(name) and @is_within_headroom(name, 0)
+  }
 
   if @bundles.has(name) { fail :bundle_exists(name) }
   job = @checked_job(planes)
@@ -39,13 +42,14 @@ pub fn Volume.weave(edit self, name: Str, planes: [Plane], spare_percent: SpareP
   @bundles[name] = bundle
   proof stays_consistent(old self, @space, @files, @bundles, name)
   proof move_keeps_files(old self, self, name, none)
+  proof finds_first_need(self, name)
 }
 
 // Ends a bundle, and frees its spare blocks. Its files stay where they are.
 pub fn Volume.unbundle(edit self, name: Str) fails Refusal {
   claim succeeds == (old @bundles).has(name)
   claim if fails { identical(self, old self) }
-  claim @keeps_files(old self)
+  claim @keeps_files(old self) and @keeps_other_bundles(old self, name) and not @bundles.has(name)
 
   proof finds_bundle(self, name)
   bundle = @bundles.swap_remove(name) else fail :no_such_bundle(name)
@@ -64,6 +68,8 @@ pub fn Volume.files_of(self, name: Str) -> List<Text> fails Refusal { @bundle(na
 // Returns the fewest bytes that each plane's buffer can have, for the press to print the bundle in
 // one forward pass over its blocks as they lie now.
 pub fn Volume.buffer_sizes(self, name: Str) -> List<Size> fails Refusal {
+  claim if @bundles.has(name) { succeeds and @has_buffer_sizes(name, result) } else { fails }
+
   proof finds_bundle(self, name)
   bundle = @bundle(name)
   smallest_buffers(bundle.job, bundle.layout.order())
@@ -72,11 +78,24 @@ pub fn Volume.buffer_sizes(self, name: Str) -> List<Size> fails Refusal {
 // Reads a bundle in one forward pass, through buffers of exactly `buffer_sizes`, and calls `print`
 // with each band in turn. It stops at the first call that fails.
 pub fn Volume.stream<E>(edit self, name: Str, print: fn(Band) fails E) fails Refusal | E {
-  claim @keeps_files(old self)
+  // It prints each band once and in order, from buffers of the sizes that are reported.
+  claim before press.deliver(band, _) {
+    band.number == press.deliver.calls.size
+      and (old self).has_band(name, band)
+      and if (old self).buffer_sizes(name) returns sizes { press.has_buffers(band, sizes) }
+  }
+
+  claim if succeeds { press.deliver.calls.size == @bundles[name].job.band_count }
+
+  // The head only goes back to reach the start, which it doesn't have to if it's parked.
+  claim @meter().backward_seeks
+    <= (old self).meter().backward_seeks + Int(old @disk.head is not none)
+  claim @keeps_files(old self) and identical(@bundles, old @bundles)
 
   proof finds_bundle(self, name)
   bundle = @bundles.get(name) else fail :no_such_bundle(name)
   sizes = @buffer_sizes(name)
+  proof finds_bands(self, name)
   press.sweep(edit @disk, bundle.job, bundle.layout, sizes, print)
 }
 

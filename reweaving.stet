@@ -16,6 +16,11 @@ pub fn Volume.replace_plane(
   claim succeeds == (old self).can_replace(plane, bytes.size)
   claim if succeeds { @contents(plane.file) == bytes } else { identical(self, old self) }
   claim @keeps_other_files(old self, plane.file)
+  claim if succeeds and (old @files).get(plane.file)?.bundle is some(owner) {
+    @is_within_headroom(owner, headroom)
+      and @keeps_planes(old self, owner, plane)
+      and @keeps_other_bundles(old self, owner)
+  }
 
   proof finds_file(self, plane.file)
   name = @file(plane.file).bundle else fail :not_in_a_bundle(plane.file)
@@ -49,7 +54,10 @@ pub fn Volume.replace_plane(
 pub fn Volume.reweave(edit self, name: Str) -> ignorable Size fails Refusal {
   claim succeeds == (old @bundles).has(name)
   claim if fails { identical(self, old self) }
-  claim @keeps_files(old self)
+  claim @keeps_files(old self) and @keeps_other_bundles(old self, name)
+  claim if succeeds {
+    @keeps_planes(old self, name, none) and @is_by_first_need(name) and @is_within_headroom(name, 0)
+  }
 
   proof finds_bundle(self, name)
   edit bundle = @bundles.get(name) else fail :no_such_bundle(name)
@@ -57,6 +65,7 @@ pub fn Volume.reweave(edit self, name: Str) -> ignorable Size fails Refusal {
   moved = bundle.move_files(edit @disk, edit @files)
   proof stays_consistent(old self, @space, @files, @bundles, name)
   proof move_keeps_files(old self, self, name, none)
+  proof finds_first_need(self, name)
   moved
 }
 

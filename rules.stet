@@ -155,3 +155,79 @@ spec fn is_fresh(layout: Layout, job: Job) -> Bool {
     and layout.is_by_first_need(job)
     and is_within_headroom(job, order_of(layout.pattern), 0)
 }
+
+// Whether a bundle is of these files, with these needs.
+pub spec fn Volume.has_planes(self, name: Text, planes: [Plane]) -> Bool {
+  @bundles.get(name) is some(bundle)
+    and bundle.files.size == planes.size
+    and bundle.job.planes.size == planes.size
+    and every number, plane in planes {
+      bundle.files[number] == plane.file and bundle.job.planes[number].has_needs(plane.needs)
+    }
+}
+
+// Whether a bundle has the same files as in `before`, with the same needs, apart from `changed`.
+spec fn Volume.keeps_planes(self, before: Volume, name: Text, changed: Plane?) -> Bool {
+  @bundles.get(name) is some(now)
+    and before.bundles.get(name) is some(was)
+    and now.files == was.files
+    and every number, file in now.files {
+      if changed is some(plane) and plane.file == file {
+        now.job.planes.get(number) is some(demand) and demand.has_needs(plane.needs)
+      } else {
+        now.job.planes.get(number) == was.job.planes.get(number)
+      }
+    }
+}
+
+spec fn Volume.keeps_other_bundles(self, before: Volume, changed: Text) -> Bool {
+  every name: Text {
+    name == changed or @bundles.get(name) == before.bundles.get(name)
+  }
+}
+
+// Whether no block of a bundle's files lies after one that only a later band needs.
+pub spec fn Volume.is_by_first_need(self, name: Text) -> Bool {
+  @bundles.get(name) is some(bundle) and every band in 0..bundle.job.band_count {
+    every plane, demand in bundle.job.planes {
+      every other, other_demand in bundle.job.planes {
+        every index, address in @blocks_of_plane(bundle, plane) {
+          every other_index, other_address in @blocks_of_plane(bundle, other) {
+            if index * @block_size() < demand.offsets[band + 1]
+                and other_index * @block_size() >= other_demand.offsets[band + 1] {
+              address < other_address
+            }
+          }
+        }
+      }
+    }
+  }
+}
+
+spec fn Volume.blocks_of_plane(self, bundle: Bundle, plane: Int) -> [Address] {
+  if bundle.files.get(plane) is some(name) { blocks_of(@files, name) } else { [] }
+}
+
+// Whether buffers of these sizes are enough to print a bundle, and none could be a byte smaller.
+pub spec fn Volume.has_buffer_sizes(self, name: Text, sizes: [Size]) -> Bool {
+  @bundles.get(name) is some(bundle)
+    and are_just_enough(bundle.job, order_of(bundle.layout.pattern), sizes)
+}
+
+// Whether none of a bundle's buffers is over `headroom` blocks larger than any order needs.
+pub spec fn Volume.is_within_headroom(self, name: Text, headroom: Size) -> Bool {
+  @bundles.get(name) is some(bundle)
+    and is_within_headroom(bundle.job, order_of(bundle.layout.pattern), headroom)
+}
+
+// Whether a band has just its own bytes of each of a bundle's files.
+spec fn Volume.has_band(self, name: Text, band: Band) -> Bool {
+  @bundles.get(name) is some(bundle)
+    and band.number < bundle.job.band_count
+    and band.plane_count() == bundle.files.size == bundle.job.planes.size
+    and every plane, demand in bundle.job.planes {
+      @contents(bundle.files[plane]) is some(bytes)
+        and bytes.size == demand.file_size()
+        and band.plane(plane) == bytes[demand.offsets[band.number]..demand.offsets[band.number + 1]]
+    }
+}

@@ -7,7 +7,7 @@ must only panic explicitly
 
 part bundles, moving, reweaving, rules, proofs/moving, proofs/weave
 
-import ./buffers { is_within_headroom, smallest_buffers }
+import ./buffers { are_just_enough, is_within_headroom, smallest_buffers }
 import ./disk { Disk, Move, are_separate, ascends, same_blocks_same_bytes }
 import ./job { Demand, Job, PlaneNumber }
 import ./layout { Layout, finds_slot, lists_blocks, order_of }
@@ -100,7 +100,11 @@ pub fn Volume.size_of(self, name: Str) -> Size fails Refusal {
 }
 
 // Returns where each of a file's blocks is on the disk.
-pub fn Volume.addresses_of(self, name: Str) -> List<Address> fails Refusal { @file(name).blocks }
+pub fn Volume.addresses_of(self, name: Str) -> List<Address> fails Refusal {
+  claim if @files.get(name) is some(file) { succeeds and result == file.blocks } else { fails }
+
+  @file(name).blocks
+}
 
 // Creates a file, or overwrites it. A file in a bundle keeps its place and its needs, so it has to
 // keep its size too. To change those, use `replace_plane`.

@@ -501,3 +501,27 @@ proof fn move_keeps_files(before: Volume, after: Volume, name: Text, changed: Te
     keeps_contents(before, after, other)
   }
 }
+
+// A fresh layout's order is that of the files' own blocks.
+proof fn finds_first_need(volume: Volume, name: Text) {
+  require volume.bundles.get(name) is some(bundle) and is_fresh(bundle.layout, bundle.job)
+  claim volume.is_by_first_need(name) and volume.is_within_headroom(name, 0)
+
+  spec woven = volume.bundles[name]
+  prove woven.is_well_formed(name, volume.disk.block_size, volume.files)
+  prove every plane in 0..woven.job.planes.size {
+    volume.blocks_of_plane(woven, plane) == woven.layout.blocks_of(plane)
+  }
+}
+
+// A band that's from a bundle's layout is from its files.
+proof fn finds_bands(volume: Volume, name: Text) {
+  require volume.bundles.has(name)
+
+  spec bundle = volume.bundles[name]
+  claim every band: Band {
+    if press.is_from(band, volume.disk, bundle.job, bundle.layout) { volume.has_band(name, band) }
+  }
+
+  prove bundle.is_well_formed(name, volume.disk.block_size, volume.files)
+}
