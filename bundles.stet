@@ -63,7 +63,18 @@ pub fn Volume.unbundle(edit self, name: Str) fails Refusal {
 pub fn Volume.bundle_names(self) -> List<Text> { @bundles.keys().sorted() }
 
 // Returns the names of a bundle's files, in the order of its planes.
-pub fn Volume.files_of(self, name: Str) -> List<Text> fails Refusal { @bundle(name).files }
+pub fn Volume.files_of(self, name: Str) -> List<Text> fails Refusal {
+  claim if @bundles.get(name) is some(bundle) {
+    succeeds
+      and result == bundle.files
+      and every file in result { @files.get(file)?.bundle == name }
+  } else {
+    fails
+  }
+
+  proof finds_bundle(self, name)
+  @bundle(name).files
+}
 
 // Returns the fewest bytes that each plane's buffer can have, for the press to print the bundle in
 // one forward pass over its blocks as they lie now.

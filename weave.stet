@@ -59,6 +59,8 @@ pub type Volume { disk: Disk, space: Space, files: Map<Text, File>, bundles: Map
   claim is_well_formed(@disk.block_size, @files, @bundles)
   // No block is ever lost or given to two files.
   claim are_accounted_for(@space, @files, @bundles)
+  // This covers any call that's added later, too.
+  claim every pub method except [write, remove, replace_plane] { @keeps_files(old self) }
 
 // A file's blocks are in ascending order, so that it can always be read in one forward pass.
 type File { size: Size, blocks: List<Address>, bundle: Text? = none }
