@@ -196,7 +196,7 @@ pub fn Disk.move_blocks(edit self, moves: [Move]) {
       invariant every earlier in moves[..done + 1] { not pending.has(earlier.source) }
       invariant moves.has(Move { source, target }) and source != target and not pending.has(source)
       invariant carried == (old self).block(source)
-      decreases pending.count()
+      decreases pending.count
 
       @read_block(target, edit displaced)
       @write_block(target, carried)
@@ -239,7 +239,8 @@ fn Disk.go_to(edit self, address: Address) {
 // The moves that have yet to be made. It has a target for each block from `first` on, which is the
 // block itself if it's staying. That's much faster than a hash table, as the sources lie close
 // together.
-type Pending { first: Address, targets: List<Address> }
+type Pending { first: Address, targets: List<Address>, count: Size }
+  claim @count == leaving_before(@first, @targets, @targets.size)
 
 fn Pending.new(moves: [Move]) -> Pending {
   proved require are_separate(moves), every move in moves { move.source < Size.max_items() }
@@ -248,33 +249,39 @@ fn Pending.new(moves: [Move]) -> Pending {
     not result.has(address) or any move in moves { move.source == address }
   }
 
-  first = moves.min_by(move => move.source)?.source else return Pending { first: 0, targets: [] }
+  first = moves.min_by(move => move.source)?.source
+    else return Pending { first: 0, targets: [], count: 0 }
   last = moves.max_by(move => move.source)?.source else first
-  var targets = List.filled_by(last - first + 1, index => Address(first + index))
+  var targets = List.filled_by(last - first + 1, index => Address(first + index)), count = 0
   for done, move in moves {
     invariant targets.size == last - first + 1
+      and count == leaving_before(first, targets, targets.size)
     invariant every earlier in moves[..done] { targets[earlier.source - first] == earlier.target }
     invariant every index, target in targets {
-      target == first + index or any earlier in moves { earlier.source == first + index }
+      target == first + index or any earlier in 0..done { moves[earlier].source == first + index }
     }
 
+    proof one_target_changes(first, targets, move.source - first, move.target, targets.size)
     targets[move.source - first] = move.target
+    count += Int(move.target != move.source)
   }
 
-  Pending { first, targets }
+  Pending { first, targets, count }
 }
 
 // Returns where a block has to go, or none if it's staying or has already been picked up.
 fn Pending.remove(edit self, source: Address) -> Address? {
   claim (result is not none) == (old self).has(source)
-  claim if result is some(target) {
-    target == (old self).target_of(source) and @count() < (old self).count()
-  }
+  claim result is none or result == (old self).target_of(source)
+  claim result is none or @count < old @count
 
   claim every other: Address {
     @target_of(other) == if other == source { source } else { (old self).target_of(other) }
   }
 
-  edit target = try @targets.get(source - @first)
-  if target == source { none } else { replace(edit target, source) }
+  index = source - @first
+  if (try @targets.get(index)) == source { return none }
+  proof one_target_changes(@first, @targets, index, source, @targets.size)
+  @count -= 1
+  replace(edit @targets[index], source)
 }

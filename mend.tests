@@ -5,14 +5,15 @@ import ./samples { SmallBand, SmallBlockSize, SmallNeed, can_print, job_of, need
 // Mends plane 1 of a bundle whose blocks are one byte each. A picture has a for plane 0, b for
 // plane 1 and so on, and a dot for a spare slot.
 fn mended_picture(picture: Str, needs: [List<Size>], headroom: Size) -> Text {
+  require picture.count("a") == needs[0].sum(), picture.count("c") == (needs.get(2)?.sum() else 0)
+  require picture.size >= needs.flatten().sum()
+
   before = picture.bytes.map(letter => "abc".bytes.find(letter).map(at => Size(at)))
   pattern = mended(job_of(1, needs), before, 1, headroom)
   pattern.map(owner => if owner is some(plane) { "abc".bytes[plane] } else { '.' }).utf8_lossy()
 }
 
 fn redrawn(picture: Str, a_needs: [Size], b_needs: [Size], headroom: Size) -> Text {
-  require picture.count("a") == a_needs.sum(), picture.size >= a_needs.sum() + b_needs.sum()
-
   mended_picture(picture, [a_needs, b_needs], headroom)
 }
 

@@ -25,6 +25,7 @@ pub fn fresh_order(job: Job) -> List<PlaneNumber> {
         invariant is_woven_so_far(job, order, covered, band, plane)
         decreases demand.offsets[band + 1] - covered[plane]
 
+        proof one_more_is_woven(job, order, plane, band)
         order.push(plane)
         covered[plane] += job.block_size
       }

@@ -4,6 +4,7 @@
 pub module
 
 must only panic explicitly
+must terminate
 
 part bundles, moving, reweaving, rules, proofs/moving, proofs/weave
 

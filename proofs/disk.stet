@@ -100,8 +100,26 @@ spec fn Pending.target_of(self, source: Address) -> Address {
 
 spec fn Pending.has(self, source: Address) -> Bool { @target_of(source) != source }
 
-spec fn Pending.count(self) -> Int {
-  range_list(0, @targets.size).count(index => @targets[index] != @first + index)
+// Counts the blocks among the first `end` that aren't staying.
+spec fn leaving_before(first: Int, targets: [Address], end: Int) -> Int {
+  require end <= targets.size
+  decreases end
+  claim 0 <= result <= max(end, 0)
+  claim if every index in 0..end { targets[index] == first + index } { result == 0 }
+
+  if end <= 0 { return 0 }
+  leaving_before(first, targets, end - 1) + Int(targets[end - 1] != first + end - 1)
+}
+
+proof fn one_target_changes(first: Int, targets: [Address], index: Int, target: Address, end: Int) {
+  require 0 <= index < targets.size, end <= targets.size
+  decreases end
+
+  spec change = Int(target != first + index) - Int(targets[index] != first + index)
+  claim leaving_before(first, targets.with_item_at(index, target), end)
+    == leaving_before(first, targets, end) + if index < end { change } else { 0 }
+
+  if end > 0 { one_target_changes(first, targets, index, target, end - 1) }
 }
 
 // Each block that's still pending is where it was, and the others have arrived, except for the one

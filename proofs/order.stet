@@ -17,10 +17,43 @@ spec fn is_woven_so_far(
         and demand.offsets[if plane < planes_done { band + 1 } else { band }] <= covered[plane]
         and covered[plane] < demand.file_size() + job.block_size
     })
-    and (every position in 0..order.size {
-      every later_band in band..job.band_count { is_needed_by(job, order, position, later_band) }
-    })
+    and is_needed_from(job, order, band)
     and is_by_first_need(job, order)
+}
+
+// Whether `band` and those after it need every block of the order.
+spec fn is_needed_from(job: Job, order: [PlaneNumber], band: Int) -> Bool {
+  every position in 0..order.size {
+    every later_band in band..job.band_count { is_needed_by(job, order, position, later_band) }
+  }
+}
+
+// Adding a block that `band` is the first to need keeps an order by first need.
+proof fn one_more_is_woven(job: Job, order: [PlaneNumber], plane: PlaneNumber, band: Int) {
+  require 0 <= band < job.band_count,
+    plane < job.planes.size,
+    every each in order { each < job.planes.size }
+  require is_needed_from(job, order, band), is_by_first_need(job, order)
+  require job.planes[plane].offsets[band]
+    <= covered_by(job, order, plane)
+    < job.planes[plane].offsets[band + 1]
+
+  spec longer = order + [plane]
+  claim is_needed_from(job, longer, band) and is_by_first_need(job, longer)
+
+  prove every position in 0..order.size {
+    every each in 0..job.band_count {
+      is_needed_by(job, longer, position, each) == is_needed_by(job, order, position, each)
+    }
+  } by {
+    prove longer[..position] == order[..position]
+  }
+
+  prove every each in 0..job.band_count {
+    is_needed_by(job, longer, order.size, each) == (each >= band)
+  } by {
+    prove longer[..order.size] == order
+  }
 }
 
 // An order that has every block is as long as its job.
