@@ -153,7 +153,9 @@ fn Space.choose_runs(self, least: Size, most: Size) -> List<Run> {
     run = Run { start, size: @free_run_size(start, most) }
     if run.size == most { return [run] }
     short_runs.push(run)
-    start = @first_free(start + run.size)
+
+    // The block just after a short run isn't free.
+    start = @first_free(start + run.size + 1)
     proof counts_run(@used, run.start, run.start + run.size, start)
   }
 
@@ -193,8 +195,7 @@ fn Space.fewest_of(self, take runs: List<Run>, least: Size, most: Size) -> List<
 
 // Returns the first free block at or after `start`, or the disk's end if there's none.
 fn Space.first_free(self, start: Address) -> Address {
-  require start <= @block_count
-  claim start <= result <= @block_count
+  claim min(start, @block_count) <= result <= @block_count
   claim result == @block_count or @is_free(result)
   claim every address in start..result { @is_used(address) }
 
