@@ -72,7 +72,6 @@ pub fn Volume.files_of(self, name: Str) -> List<Text> fails Refusal {
     fails
   }
 
-  proof finds_bundle(self, name)
   @bundle(name).files
 }
 
@@ -81,7 +80,6 @@ pub fn Volume.files_of(self, name: Str) -> List<Text> fails Refusal {
 pub fn Volume.buffer_sizes(self, name: Str) -> List<Size> fails Refusal {
   claim if @bundles.has(name) { succeeds and @has_buffer_sizes(name, result) } else { fails }
 
-  proof finds_bundle(self, name)
   bundle = @bundle(name)
   smallest_buffers(bundle.job, bundle.layout.order())
 }
@@ -178,9 +176,6 @@ fn release_files(edit space: Space, files: Map<Text, File>, names: [Text], job: 
   }
 
   for done, name in names {
-    invariant space.block_count == old space.block_count
-    invariant space.free_count
-      >= job.planes[..done].sum(demand => demand.file_size().ceil_div(job.block_size))
     invariant every address in 0..space.block_count {
       space.is_used(address)
         == ((old space).is_used(address) and not is_in_files(address, files, names[..done]))

@@ -79,7 +79,6 @@ pub fn Disk.read_block(edit self, address: Address, edit out: [u8], offset: Size
   @go_to(address)
   @meter.blocks_read += 1
   start = address * @block_size + offset
-  proof finds_block(self, address)
   out.copy_from(@bytes[start..start + out.size])
 }
 
@@ -92,7 +91,6 @@ pub fn Disk.read_block_split(edit self, address: Address, edit first: [u8], edit
 
   @read_block(address, edit first)
   start = address * @block_size + first.size
-  proof finds_block(self, address)
   second.copy_from(@bytes[start..start + second.size])
 }
 
@@ -115,10 +113,8 @@ pub fn Disk.write_block(edit self, address: Address, bytes: [u8]) {
   @go_to(address)
   @meter.blocks_written += 1
   start = address * @block_size
-  proof finds_block(self, address)
   @bytes[start..start + bytes.size].copy_from(bytes)
   @bytes[start + bytes.size..start + @block_size].fill(0)
-  proof replaces_block(old self, self, address)
 }
 
 // Treats these blocks as one string of bytes, and fills `out` from `offset` on.
@@ -129,16 +125,12 @@ pub fn Disk.read_blocks(edit self, addresses: [Address], offset: Size, edit out:
 
   var index = offset / @block_size, skipped = offset % @block_size, done = 0
   while done < out.size {
-    invariant 0 <= done <= out.size and 0 <= index and 0 <= skipped < @block_size
     invariant done == out.size or index * @block_size + skipped == offset + done
     invariant every at in 0..done { out[at] == @byte_at(addresses, offset + at) }
     decreases out.size - done
 
     size = min(@block_size - skipped, out.size - done)
-    prove index < addresses.size
-    proof finds_bytes(self, addresses, index)
     @read_block(addresses[index], edit out[done..done + size], skipped)
-    prove every at in done..done + size { out[at] == @block(addresses[index])[skipped + at - done] }
     done += size
     index += 1
     skipped = 0
@@ -157,15 +149,7 @@ pub fn Disk.write_blocks(edit self, addresses: [Address], bytes: [u8]) {
       at / @block_size >= index or @byte_at(addresses, at) == byte
     }
 
-    invariant every other in 0..@block_count {
-      addresses.has(other) or @block(other) == (old self).block(other)
-    }
-
-    prove index * @block_size <= bytes.size
     @write_block(address, bytes[index * @block_size..].first_items(@block_size))
-    prove every at, byte in bytes {
-      if at / @block_size == index { @byte_at(addresses, at) == byte }
-    }
   }
 }
 
@@ -183,15 +167,12 @@ pub fn Disk.move_blocks(edit self, moves: [Move]) {
   var pending = Pending(moves)
   var carried = List.filled(@block_size, u8(0)), displaced = List.filled(@block_size, u8(0))
   for done, move in moves {
-    invariant carried.size == @block_size and displaced.size == @block_size
     invariant is_moved_so_far(moves, pending, old self, self, -1)
-    invariant every earlier in moves[..done] { not pending.has(earlier.source) }
 
     var target = pending.remove(move.source) else continue
     spec var source = move.source
     @read_block(move.source, edit carried)
     while pending.remove(target) is some(next_target) {
-      invariant carried.size == @block_size and displaced.size == @block_size
       invariant is_moved_so_far(moves, pending, old self, self, source)
       invariant every earlier in moves[..done + 1] { not pending.has(earlier.source) }
       invariant moves.has(Move { source, target }) and source != target and not pending.has(source)
@@ -254,8 +235,6 @@ fn Pending.new(moves: [Move]) -> Pending {
   last = moves.max_by(move => move.source)?.source else first
   var targets = List.filled_by(last - first + 1, index => Address(first + index)), count = 0
   for done, move in moves {
-    invariant targets.size == last - first + 1
-      and count == leaving_before(first, targets, targets.size)
     invariant every earlier in moves[..done] { targets[earlier.source - first] == earlier.target }
     invariant every index, target in targets {
       target == first + index or any earlier in 0..done { moves[earlier].source == first + index }

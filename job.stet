@@ -62,7 +62,6 @@ pub fn Job.block_count(self) -> Size {
   for done, demand in @planes {
     invariant total == @planes[..done].sum(each => each.file_size().ceil_div(@block_size))
 
-    prove @planes[..done + 1].sum(each => each.file_size().ceil_div(@block_size)) <= @total_blocks()
     total += demand.file_size().ceil_div(@block_size)
   }
 

@@ -69,10 +69,6 @@ pub fn Layout.blocks_by_plane(self, plane_count: Size) -> List<List<Address>> {
 
   var blocks = List.filled(plane_count, List<Address>())
   for slot, owner in @pattern {
-    invariant blocks.size == plane_count
-    invariant every plane, so_far in blocks { so_far == owned_before(self, plane, slot) }
-
-    proof finds_slot(@pattern, slot)
     if owner is some(plane) { blocks[plane].push(@addresses[slot]) }
   }
 
@@ -84,8 +80,6 @@ pub fn Layout.spare_addresses(self) -> List<Address> {
 
   var spares = List<Address>()
   for slot, owner in @pattern {
-    invariant spares == owned_before(self, none, slot)
-
     if owner is none { spares.push(@addresses[slot]) }
   }
 

@@ -35,7 +35,6 @@ pub fn mended(job: Job, before: [PlaneNumber?], changed: PlaneNumber, headroom: 
   prove extra <= headroom * job.block_size
   fresh = smallest_buffers(job, fresh_order(job))
   proof buffers.first_need_is_best(job, fresh_order(job))
-  prove every plane, size in fresh { size <= buffers.least_buffer(job, plane, job.band_count) }
   homes = home_slots(job, before, changed)
   var pass = Pass {
     job,
@@ -86,7 +85,6 @@ pub fn mended(job: Job, before: [PlaneNumber?], changed: PlaneNumber, headroom: 
   proof order.counts_every_block(job, order_of(filled))
   pattern.grow_to(before.size, none)
   proof layout.ignores_last_spares(pattern, filled.size)
-  prove order_of(pattern) == order_of(filled)
   pattern
 }
 
@@ -184,14 +182,11 @@ fn home_slots(job: Job, before: [PlaneNumber?], changed: PlaneNumber) -> List<Li
 
   var homes = List.filled(job.planes.size, List<Size>()), vacant = List<Size>()
   for slot, owner in before {
-    invariant homes.size == job.planes.size and every at in vacant { at < slot }
     invariant every plane, slots in homes {
       (plane == changed or slots.size == blocks_in(order_of(before[..slot]), plane))
         and every at in slots { at < slot }
     }
 
-    proof layout.finds_slot(before, slot)
-    prove before[..slot + 1][..slot] == before[..slot]
     if owner is some(plane) and plane != changed {
       homes[plane].push(slot)
     } else {

@@ -71,7 +71,6 @@ pub fn sweep<E>(edit disk: Disk, job: Job, layout: Layout, sizes: [Size], print:
   for number in 0..job.band_count {
     invariant deliver.calls.size == number and has_swept(old disk, disk, layout, 0, slot)
     invariant are_filled(old disk, job, layout, sizes, buffers, slot)
-    invariant are_before_band(job, buffers, number, 0)
 
     slot = read_band(edit disk, job, layout, sizes, edit buffers, number, slot)
     deliver(Band { number, buffers }, print)

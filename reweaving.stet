@@ -77,15 +77,12 @@ fn Bundle.mend(edit self, edit space: Space, changed: PlaneNumber, headroom: Siz
   claim has_every_block(@job, order_of(@layout.pattern))
   claim is_within_headroom(@job, order_of(@layout.pattern), headroom)
 
-  proof fit_on_disk(@layout.addresses, space)
   @top_up_spares(edit space)
   if @job.block_count() <= @layout.pattern.size {
     proof fit_on_disk(@layout.addresses, space)
-    prove @layout.pattern.size * @job.block_size <= space.block_count * @job.block_size
     @layout.set_pattern(mended(@job, @layout.pattern, changed, headroom))
   } else {
     @lay_out_afresh(edit space)
-    prove headroom * @job.block_size >= 0
   }
 }
 

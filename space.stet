@@ -45,7 +45,6 @@ pub fn Space.new(block_count: Size) -> Space {
   claim every address in 0..block_count { result.is_free(address) }
 
   used = List.filled((block_count + 63) / 64, u64(0))
-  prove every address in 0..block_count { not is_set(used, address) }
   Space { block_count, used, free_count: block_count }
 }
 
@@ -62,10 +61,6 @@ pub fn Space.allocate(edit self, least: Size, most: Size) -> List<Address> {
   runs = @choose_runs(least, most)
   for done, run in runs {
     invariant addresses.size == total_size(runs[..done]) and ascends(addresses)
-    invariant every address in addresses { @is_free(address) }
-    invariant every address in addresses {
-      every later in done..runs.size { address < runs[later].start }
-    }
 
     spec before = addresses
     for address in run.start..run.start + run.size {
@@ -96,11 +91,6 @@ pub fn Space.release(edit self, addresses: [Address]) {
   claim (old self).has_taken(self, addresses)
 
   for done, address in addresses {
-    invariant @block_count == old @block_count
-    invariant @free_count == old @free_count and @search_start <= old @search_start
-    invariant free_before(@used, @block_count) == @free_count + done
-    invariant @used.size == old @used.size
-    invariant every other in 0..@search_start { is_set(@used, other) }
     invariant every other in 0..@block_count {
       is_set(@used, other) == (is_set(old @used, other) and not addresses[..done].has(other))
     }
@@ -119,8 +109,6 @@ fn Space.occupy(edit self, addresses: [Address]) {
   claim @has_taken(old self, addresses)
 
   for done, address in addresses {
-    invariant free_before(@used, @block_count) == @free_count - done
-    invariant @used.size == old @used.size
     invariant every other in 0..@block_count {
       is_set(@used, other) == (is_set(old @used, other) or addresses[..done].has(other))
     }
@@ -171,7 +159,6 @@ fn Space.fewest_of(self, take runs: List<Run>, least: Size, most: Size) -> List<
 
   prove are_apart(runs)
   runs.sort_by_int(run => -run.size)
-  prove are_apart(runs)
   var chosen = List<Run>(), total = 0
   for done, run in runs {
     invariant total == total_size(chosen) and total <= most and chosen.size == done
@@ -186,10 +173,7 @@ fn Space.fewest_of(self, take runs: List<Run>, least: Size, most: Size) -> List<
     total += size
   }
 
-  prove are_apart(chosen)
-  prove every run in chosen { @has_free(run) and run.size > 0 }
   chosen.sort_by_int(run => run.start)
-  prove are_apart(chosen)
   chosen
 }
 
@@ -207,7 +191,6 @@ fn Space.first_free(self, start: Address) -> Address {
 
     free = ~@used[at / 64] >> (at % 64)
     proof finds_first_bit(~@used[at / 64], at % 64)
-    proof flips_bits(@used[at / 64])
     if free != 0 { return min(at + Int(free.trailing_zeros()), @block_count) }
     at += 64 - at % 64
   }
@@ -243,7 +226,6 @@ fn set_bit(edit bits: [u64], address: Address) {
     is_set(bits, other) == (is_set(old bits, other) or other == address)
   }
 
-  proof changes_one_bit(bits[address / 64], address % 64)
   bits[address / 64] |= u64(1) << (address % 64)
 }
 
@@ -253,7 +235,6 @@ fn clear_bit(edit bits: [u64], address: Address) {
     is_set(bits, other) == (is_set(old bits, other) and other != address)
   }
 
-  proof changes_one_bit(bits[address / 64], address % 64)
   bits[address / 64] &= ~(u64(1) << (address % 64))
 }
 

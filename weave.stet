@@ -166,7 +166,6 @@ pub fn Volume.read_at(edit self, name: Str, offset: Size, edit out: [u8]) -> Siz
   proof finds_file(self, name)
   if offset >= file.size { return 0 }
   size = min(out.size, file.size - offset)
-  prove file.size <= file.blocks.size * @disk.block_size
   @disk.read_blocks(file.blocks, offset, edit out[..size])
   size
 }

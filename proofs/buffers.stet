@@ -61,9 +61,6 @@ proof fn holds_whole_blocks(job: Job, order: [PlaneNumber], count: Int, band: In
   require 0 <= count <= order.size, 0 <= band < job.band_count, 0 <= plane < job.planes.size
   require bytes_read(job, order, count, plane) >= job.planes[plane].offsets[band + 1]
   claim least_held(job, band, plane) <= held(job, order, count, band, plane)
-
-  prove job.planes[plane].offsets[band + 1].ceil_div(job.block_size)
-    <= blocks_in(order[..count], plane)
 }
 
 // If a band is ready after `end` blocks but not after `count`, it needs one of those in between.
@@ -74,11 +71,7 @@ proof fn waits_for_a_block(job: Job, order: [PlaneNumber], count: Int, band: Int
   claim any position in count..end { is_needed_by(job, order, position, band) }
   decreases end
 
-  if is_ready(job, order, end - 1, band) {
-    waits_for_a_block(job, order, count, band, end - 1)
-  } else {
-    prove is_needed_by(job, order, end - 1, band)
-  }
+  if is_ready(job, order, end - 1, band) { waits_for_a_block(job, order, count, band, end - 1) }
 }
 
 proof fn reads_only_what_is_needed(
@@ -98,6 +91,5 @@ proof fn reads_only_what_is_needed(
 
   if count > 0 {
     reads_only_what_is_needed(job, order, count - 1, band, plane)
-    prove is_needed_by(job, order, count - 1, band)
   }
 }

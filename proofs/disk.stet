@@ -40,18 +40,6 @@ pub proof fn same_blocks_same_bytes(
   require sources.size == targets.size == size.ceil_div(before.block_size)
   require every index, source in sources { after.block(targets[index]) == before.block(source) }
   claim after.bytes_in(targets, size) == before.bytes_in(sources, size)
-
-  prove every at in 0..size { after.byte_at(targets, at) == before.byte_at(sources, at) } by {
-    prove 0 <= at / before.block_size < sources.size
-  }
-}
-
-proof fn finds_block(disk: Disk, address: Int) {
-  require 0 <= address < disk.block_count
-
-  spec start = address * disk.block_size
-  claim start + disk.block_size <= disk.bytes.size
-  claim disk.block(address) == disk.bytes[start..start + disk.block_size]
 }
 
 // Says which bytes of a string of blocks are in the block of this index.
@@ -61,36 +49,6 @@ pub proof fn finds_bytes(disk: Disk, addresses: [Address], index: Int) {
   spec start = index * disk.block_size
   claim every at in start..start + disk.block_size {
     disk.byte_at(addresses, at) == disk.block(addresses[index])[at - start]
-  }
-
-  prove every at in start..start + disk.block_size {
-    at / disk.block_size == index and at % disk.block_size == at - start
-  }
-}
-
-// Changing the bytes of one block leaves the other blocks alone.
-proof fn replaces_block(before: Disk, after: Disk, address: Int) {
-  spec start = address * before.block_size
-
-  require after.block_size == before.block_size, after.block_count == before.block_count
-  require 0 <= address < before.block_count
-  require every at, byte in after.bytes {
-    start <= at < start + before.block_size or byte == before.bytes[at]
-  }
-
-  claim after.block(address) == after.bytes[start..start + after.block_size]
-  claim every other in 0..after.block_count {
-    other == address or after.block(other) == before.block(other)
-  }
-
-  finds_block(after, address)
-  prove every other in 0..after.block_count {
-    other == address or after.block(other) == before.block(other)
-  } by {
-    finds_block(before, other)
-    finds_block(after, other)
-    prove other >= address or other * before.block_size + before.block_size <= start
-    prove other <= address or other * before.block_size >= start + before.block_size
   }
 }
 

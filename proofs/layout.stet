@@ -35,10 +35,7 @@ pub proof fn starts_order(pattern: [PlaneNumber?], slot: Int) {
   claim order_of(pattern)[..position_of(pattern, slot)] == order_of(pattern[..slot])
   decreases pattern.size
 
-  if slot < pattern.size {
-    starts_order(pattern[..pattern.size - 1], slot)
-    prove pattern[..pattern.size - 1][..slot] == pattern[..slot]
-  }
+  if slot < pattern.size { starts_order(pattern[..pattern.size - 1], slot) }
 }
 
 // Says where a slot's block comes in the order.
@@ -49,9 +46,6 @@ pub proof fn finds_slot(pattern: [PlaneNumber?], slot: Int) {
   claim position_of(pattern, slot + 1) == position + Int(pattern[slot] is not none)
   claim position_of(pattern, slot + 1) <= order_of(pattern).size
   claim if pattern[slot] is some(plane) { order_of(pattern)[position] == plane }
-
-  starts_order(pattern, slot + 1)
-  prove pattern[..slot + 1][..slot] == pattern[..slot]
 }
 
 proof fn counts_owned(layout: Layout, plane: PlaneNumber, end: Int) {
@@ -59,10 +53,7 @@ proof fn counts_owned(layout: Layout, plane: PlaneNumber, end: Int) {
   claim owned_before(layout, plane, end).size == blocks_in(order_of(layout.pattern[..end]), plane)
   decreases end
 
-  if end > 0 {
-    counts_owned(layout, plane, end - 1)
-    prove layout.pattern[..end][..end - 1] == layout.pattern[..end - 1]
-  }
+  if end > 0 { counts_owned(layout, plane, end - 1) }
 }
 
 proof fn starts_owned(layout: Layout, owner: PlaneNumber?, slot: Int, end: Int) {
@@ -83,7 +74,6 @@ pub proof fn finds_block(layout: Layout, slot: Int, plane: PlaneNumber) {
   claim layout.blocks_of(plane).get(blocks_in(order_of(layout.pattern)[..position], plane))
     == layout.addresses[slot]
 
-  finds_slot(layout.pattern, slot)
   starts_order(layout.pattern, slot)
   counts_owned(layout, plane, slot)
   starts_owned(layout, plane, slot, layout.pattern.size)
@@ -132,11 +122,6 @@ pub proof fn lists_blocks(layout: Layout, owner: PlaneNumber?) {
 
   owned_ascend(layout, owner, layout.pattern.size)
   if owner is some(plane) { counts_owned(layout, plane, layout.pattern.size) }
-  prove every slot, address in layout.addresses {
-    if layout.pattern[slot] == owner { layout.blocks_of(owner).has(address) }
-  } by {
-    starts_owned(layout, owner, slot, layout.pattern.size)
-  }
 }
 
 // If the order is by first need, so are the addresses.
@@ -166,7 +151,6 @@ pub proof fn keeps_first_need(layout: Layout, job: Job) {
     starts_order(layout.pattern, slot)
     starts_order(layout.pattern, other_slot)
     counts_owned(layout, plane, slot)
-    counts_owned(layout, other, other_slot)
     prove is_needed_by(job, order_of(layout.pattern), position_of(layout.pattern, slot), band)
     prove not is_needed_by(
       job,
@@ -174,9 +158,6 @@ pub proof fn keeps_first_need(layout: Layout, job: Job) {
       position_of(layout.pattern, other_slot),
       band,
     )
-    if other_slot < slot {
-      starts_order(layout.pattern[..slot], other_slot + 1)
-      prove layout.pattern[..slot][..other_slot + 1] == layout.pattern[..other_slot + 1]
-    }
+    if other_slot < slot { starts_order(layout.pattern[..slot], other_slot + 1) }
   }
 }

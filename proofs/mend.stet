@@ -93,6 +93,4 @@ proof fn has_room_for_band(job: Job, band: Int, plane: Int, placed: Int) {
 
   claim min((placed + 1) * job.block_size, demand.file_size()) - demand.offsets[band]
     <= least_held(job, band, plane)
-
-  prove placed + 1 <= demand.offsets[band + 1].ceil_div(job.block_size)
 }

@@ -72,12 +72,11 @@ proof fn lists_planes(layout: Layout, job: Job) {
       }
   }
 
-  claim every address in layout.addresses {
-    layout.blocks_of(none).has(address)
-      or any plane in 0..job.planes.size { layout.blocks_of(plane).has(address) }
+  claim every slot, owner in layout.pattern {
+    layout.blocks_of(owner).has(layout.addresses[slot])
+      and if owner is some(plane) { plane < job.planes.size }
   }
 
-  counts_every_block(job, order_of(layout.pattern))
   lists_blocks(layout, none)
   prove every plane in 0..job.planes.size {
     layout.blocks_of(plane).size == job.blocks_of(plane)
@@ -90,23 +89,11 @@ proof fn lists_planes(layout: Layout, job: Job) {
     lists_blocks(layout, plane)
   }
 
-  prove every slot, address in layout.addresses {
-    layout.blocks_of(none).has(address)
-      or any plane in 0..job.planes.size { layout.blocks_of(plane).has(address) }
+  prove every slot, owner in layout.pattern {
+    layout.blocks_of(owner).has(layout.addresses[slot])
+      and if owner is some(plane) { plane < job.planes.size }
   } by {
-    has_an_owner(layout, job.planes.size, slot)
-  }
-}
-
-proof fn has_an_owner(layout: Layout, plane_count: Size, slot: Int) {
-  require 0 <= slot < layout.pattern.size,
-    every plane in order_of(layout.pattern) { plane < plane_count }
-  claim layout.blocks_of(none).has(layout.addresses[slot])
-    or any plane in 0..plane_count { layout.blocks_of(plane).has(layout.addresses[slot]) }
-
-  finds_slot(layout.pattern, slot)
-  lists_blocks(layout, layout.pattern[slot])
-  if layout.pattern[slot] is some(plane) {
-    prove plane < plane_count and layout.blocks_of(plane).has(layout.addresses[slot])
+    finds_slot(layout.pattern, slot)
+    lists_blocks(layout, owner)
   }
 }

@@ -41,18 +41,8 @@ proof fn one_more_is_woven(job: Job, order: [PlaneNumber], plane: PlaneNumber, b
   spec longer = order + [plane]
   claim is_needed_from(job, longer, band) and is_by_first_need(job, longer)
 
-  prove every position in 0..order.size {
-    every each in 0..job.band_count {
-      is_needed_by(job, longer, position, each) == is_needed_by(job, order, position, each)
-    }
-  } by {
-    prove longer[..position] == order[..position]
-  }
-
   prove every each in 0..job.band_count {
     is_needed_by(job, longer, order.size, each) == (each >= band)
-  } by {
-    prove longer[..order.size] == order
   }
 }
 
@@ -61,8 +51,6 @@ pub proof fn counts_every_block(job: Job, order: [PlaneNumber]) {
   require has_every_block(job, order)
   claim every plane in 0..job.planes.size { blocks_in(order, plane) == job.blocks_of(plane) }
   claim order.size == job.total_blocks()
-
-  prove every plane in 0..job.planes.size { blocks_in(order, plane) == job.blocks_of(plane) }
 
   is_no_longer_than_job(job, order)
 }
@@ -89,13 +77,5 @@ proof fn counts_first_planes(job: Job, order: [PlaneNumber], end: Int) {
   claim (placed == total)
     == every plane in 0..end { blocks_in(order, plane) == job.blocks_of(plane) }
 
-  if end > 0 {
-    counts_first_planes(job, order, end - 1)
-    counts_one_more_plane(order, end)
-  }
-}
-
-proof fn counts_one_more_plane(order: [PlaneNumber], end: Int) {
-  claim order.count(plane => plane < end)
-    == order.count(plane => plane < end - 1) + blocks_in(order, end - 1)
+  if end > 0 { counts_first_planes(job, order, end - 1) }
 }

@@ -115,8 +115,6 @@ proof fn fits_slot(job: Job, layout: Layout, sizes: [Size], slot: Int, band: Int
   }
 
   prove slot < layout.pattern.size
-  prove layout.pattern[..slot + 1][..slot] == layout.pattern[..slot]
-  finds_slot(layout.pattern, slot)
   starts_order(layout.pattern, slot)
   starts_order(layout.pattern, slot + 1)
   spec position = position_of(layout.pattern, slot)

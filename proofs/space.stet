@@ -46,18 +46,6 @@ proof fn counts_run(used: [u64], start: Int, end: Int, next: Int) {
   if next > start { counts_run(used, start, min(end, next - 1), next - 1) }
 }
 
-proof fn changes_one_bit(word: u64, bit: Int) {
-  require 0 <= bit < 64
-  claim every other in 0..64 {
-    has_bit(word | (u64(1) <<% bit), other) == (has_bit(word, other) or other == bit)
-      and has_bit(word & ~(u64(1) <<% bit), other) == (has_bit(word, other) and other != bit)
-  } by bits
-}
-
-proof fn flips_bits(word: u64) {
-  claim every bit in 0..64 { has_bit(~word, bit) != has_bit(word, bit) } by bits
-}
-
 // Shifting a word and counting its trailing zeros finds its first set bit from `start` on.
 proof fn finds_first_bit(word: u64, start: Int) {
   require 0 <= start < 64

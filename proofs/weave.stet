@@ -52,7 +52,6 @@ proof fn finds_file(volume: Volume, name: Text) {
   if volume.files.get(name) is some(file) {
     prove every address in file.blocks { volume.space.is_used(address) } by {
       prove is_accounted_for(address, volume.space, volume.files, volume.bundles)
-      prove file_has(volume.files, name, address)
     }
 
     fit_on_disk(file.blocks, volume.space)
@@ -62,14 +61,6 @@ proof fn finds_file(volume: Volume, name: Text) {
 proof fn files_are_disjoint(volume: Volume, name: Text, other: Text) {
   require name != other, volume.files.has(name), volume.files.has(other)
   claim are_disjoint(volume.files[name].blocks, volume.files[other].blocks)
-
-  prove every address in volume.files[name].blocks {
-    not volume.files[other].blocks.has(address)
-  } by {
-    prove is_accounted_for(address, volume.space, volume.files, volume.bundles)
-    prove file_has(volume.files, name, address)
-    prove not file_has(volume.files, other, address)
-  }
 }
 
 // What they say of several.
@@ -87,16 +78,6 @@ proof fn finds_files(volume: Volume, names: [Text]) {
       and are_used(volume.files[name].blocks, volume.space)
   } by {
     finds_file(volume, name)
-  }
-
-  prove every name in names {
-    every other in names {
-      if name != other {
-        are_disjoint(volume.files[name].blocks, volume.files[other].blocks)
-      }
-    }
-  } by {
-    files_are_disjoint(volume, name, other)
   }
 }
 
@@ -116,10 +97,6 @@ proof fn finds_bundle(volume: Volume, name: Text) {
 
   if volume.bundles.get(name) is some(bundle) {
     prove bundle.is_well_formed(name, volume.disk.block_size, volume.files)
-    prove every address in bundle.layout.addresses { volume.space.is_used(address) } by {
-      prove is_accounted_for(address, volume.space, volume.files, volume.bundles)
-      prove bundle_has(volume.bundles, name, address)
-    }
 
     fit_on_disk(bundle.layout.addresses, volume.space)
     counts_every_block(bundle.job, order_of(bundle.layout.pattern))
@@ -148,9 +125,11 @@ proof fn divides_slots(
   }
 
   lists_planes(bundle.layout, bundle.job)
-  lists_blocks(bundle.layout, none)
-  prove every plane, each in bundle.files {
-    file_has(files, each, address) == bundle.layout.blocks_of(plane).has(address)
+
+  // A slot that isn't spare is in the file of its plane.
+  if bundle.layout.addresses.find(address) is some(slot)
+      and bundle.layout.pattern[slot] is some(plane) {
+    prove file_has(files, bundle.files[plane], address)
   }
 }
 
@@ -166,7 +145,6 @@ proof fn stays_consistent_loose(before: Volume, space: Space, files: Map<Text, F
   claim is_well_formed(before.disk.block_size, files, before.bundles)
   claim are_accounted_for(space, files, before.bundles)
 
-  finds_file(before, name)
   prove every address: Address { is_accounted_for(address, space, files, before.bundles) } by {
     prove is_accounted_for(address, before.space, before.files, before.bundles)
     prove every other: Text {
@@ -175,12 +153,6 @@ proof fn stays_consistent_loose(before: Volume, space: Space, files: Map<Text, F
 
     prove file_has(before.files, name, address) == blocks_of(before.files, name).has(address)
     prove file_has(files, name, address) == blocks_of(files, name).has(address)
-    prove space.is_used(address)
-      == (file_has(files, name, address)
-        or before.space.is_used(address) and not file_has(before.files, name, address))
-    prove if file_has(files, name, address) {
-      file_has(before.files, name, address) or not before.space.is_used(address)
-    }
   }
 }
 
@@ -246,10 +218,8 @@ proof fn stays_consistent(
   claim are_accounted_for(space, files, bundles)
 
   stays_well_formed(before, files, bundles, name)
-  finds_bundle(before, name)
   prove every address: Address { is_accounted_for(address, space, files, bundles) } by {
     prove is_accounted_for(address, before.space, before.files, before.bundles)
-    prove if before.has_for(name, bundle.files, address) { before.space.is_used(address) }
     stays_accounted_for(before, space, files, bundles, name, address)
   }
 }
@@ -264,22 +234,11 @@ proof fn stays_well_formed(
   claim is_well_formed(before.disk.block_size, files, bundles)
 
   spec bundle = bundles[name]
-  finds_bundle(before, name)
   lists_planes(bundle.layout, bundle.job)
   prove every other: Text {
     if files.get(other) is some(file) {
       file.is_well_formed(other, before.disk.block_size, bundles)
     }
-  } by {
-    finds_file(before, other)
-  }
-
-  prove every other: Text {
-    if bundles.get(other) is some(each) {
-      each.is_well_formed(other, before.disk.block_size, files)
-    }
-  } by {
-    finds_bundle(before, other)
   }
 }
 
@@ -305,13 +264,7 @@ proof fn stays_accounted_for(
   prove is_accounted_for(address, before.space, before.files, before.bundles)
   divides_slots(bundle, name, before.disk.block_size, files, address)
   if before.bundles.get(name) is some(previous) {
-    prove previous.is_well_formed(name, before.disk.block_size, before.files)
     divides_slots(previous, name, before.disk.block_size, before.files, address)
-    prove every other: Text {
-      if before.files.get(other)?.bundle == name { bundle.files.has(other) }
-    } by {
-      finds_file(before, other)
-    }
   }
 
   prove has == bundle_has(bundles, name, address)
@@ -377,22 +330,12 @@ proof fn stays_consistent_unbundled(
     if files.get(other) is some(file) {
       file.is_well_formed(other, before.disk.block_size, bundles)
     }
-  } by {
-    finds_file(before, other)
   }
 
   prove every other: Text {
     if bundles.get(other) is some(each) {
       each.is_well_formed(other, before.disk.block_size, files)
     }
-  } by {
-    prove before.bundles[other].is_well_formed(other, before.disk.block_size, before.files)
-  }
-
-  prove every other: Text {
-    if before.files.get(other)?.bundle == name { bundle.files.has(other) }
-  } by {
-    finds_file(before, other)
   }
 
   prove every address: Address { is_accounted_for(address, space, files, bundles) } by {
@@ -431,8 +374,6 @@ proof fn keeps_contents(before: Volume, after: Volume, name: Text) {
   require after.disk.block_size == before.disk.block_size, keeps_blocks(before, after, name)
   claim after.contents(name) == before.contents(name)
 
-  finds_file(before, name)
-  finds_file(after, name)
   if before.files.get(name) is some(was) and after.files.get(name) is some(now) {
     same_blocks_same_bytes(before.disk, was.blocks, after.disk, now.blocks, was.size)
   }
@@ -493,8 +434,6 @@ proof fn move_keeps_files(before: Volume, after: Volume, name: Text, changed: Te
     if after.files.get(other) is some(file) and not bundle.files.has(other) {
       prove every address in file.blocks { not bundle.layout.addresses.has(address) } by {
         prove is_accounted_for(address, after.space, after.files, after.bundles)
-        prove file_has(after.files, other, address)
-        prove not bundle_has(after.bundles, name, address)
       }
     }
 
@@ -522,6 +461,4 @@ proof fn finds_bands(volume: Volume, name: Text) {
   claim every band: Band {
     if press.is_from(band, volume.disk, bundle.job, bundle.layout) { volume.has_band(name, band) }
   }
-
-  prove bundle.is_well_formed(name, volume.disk.block_size, volume.files)
 }
