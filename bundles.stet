@@ -95,6 +95,11 @@ pub fn Volume.stream<E>(edit self, name: Str, print: fn(Band) fails E) fails Ref
   }
 
   claim if succeeds { press.deliver.calls.size == @bundles[name].job.band_count }
+  claim if @bundles.has(name) {
+    succeeds or press.deliver failed _
+  } else {
+    fails and identical(self, old self)
+  }
 
   // The head only goes back to reach the start, which it doesn't have to if it's parked.
   claim @meter().backward_seeks

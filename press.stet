@@ -61,7 +61,7 @@ pub fn sweep<E>(edit disk: Disk, job: Job, layout: Layout, sizes: [Size], print:
       and has_buffers(band, sizes)
   }
 
-  claim if succeeds { deliver.calls.size == job.band_count }
+  claim if succeeds { deliver.calls.size == job.band_count } else { deliver failed _ }
 
   // The head only goes back to reach the first slot.
   claim disk.meter.backward_seeks

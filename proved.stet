@@ -29,9 +29,10 @@ pub fn buffers_before_and_after_reweaving(
   headroom: Size,
 ) -> (List<Size>, List<Size>) fails Refusal {
   claim if succeeds {
-    result.0.size == result.1.size and every number, size in result.0 {
-      result.1[number] <= size <= result.1[number] + headroom * (old volume).block_size()
-    }
+    result.0.size == result.1.size == (old volume).files_of(bundle).size
+      and every number, size in result.0 {
+        result.1[number] <= size <= result.1[number] + headroom * (old volume).block_size()
+      }
   }
 
   if not volume.files_of(bundle).has(plane.file) { fail :not_in_a_bundle(plane.file) }

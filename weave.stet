@@ -60,8 +60,11 @@ pub type Volume { disk: Disk, space: Space, files: Map<Text, File>, bundles: Map
   claim is_well_formed(@disk.block_size, @files, @bundles)
   // No block is ever lost or given to two files.
   claim are_accounted_for(@space, @files, @bundles)
-  // This covers any call that's added later, too.
+  // These cover any call that's added later, too.
   claim every pub method except [write, remove, replace_plane] { @keeps_files(old self) }
+  claim every pub method except [weave, unbundle, reweave, replace_plane] {
+    identical(@bundles, old @bundles)
+  }
 
 // A file's blocks are in ascending order, so that it can always be read in one forward pass.
 type File { size: Size, blocks: List<Address>, bundle: Text? = none }
@@ -88,7 +91,7 @@ pub fn Volume.meter(self) -> Meter { @disk.meter }
 
 // Zeroes the meter and parks the head, so that reaching the next block doesn't count as a seek.
 pub fn Volume.reset_meter(edit self) {
-  claim @keeps_files(old self)
+  claim @meter() == Meter {} and @disk.head is none
 
   @disk.reset_meter()
 }
