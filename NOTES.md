@@ -20,4 +20,6 @@
 - A file in a bundle can't be removed until the bundle is ended, since its job would print with an ink missing. `write` can overwrite it only with as many bytes.
 - Spare blocks belong to their bundle, and don't count as free. So do the blocks that a shrunken plane leaves, until the bundle is woven afresh or ended.
 - On a crowded disk, a weave gets fewer spare blocks than were asked for. If no free stretch is long enough, it uses the fewest that are, and a stream seeks forward between them.
+- A stream may begin with a seek back to the bundle's first block.
+- In a replacement, a slot that several planes could take goes to the block that's due first.
 - The head glides over a spare block, which counts as neither a read nor a seek.
