@@ -240,7 +240,6 @@ fn Pending.new(moves: [Move]) -> Pending {
       target == first + index or any earlier in 0..done { moves[earlier].source == first + index }
     }
 
-    proof one_target_changes(first, targets, move.source - first, move.target, targets.size)
     targets[move.source - first] = move.target
     count += Int(move.target != move.source)
   }

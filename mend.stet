@@ -81,8 +81,6 @@ pub fn mended(job: Job, before: [PlaneNumber?], changed: PlaneNumber, headroom: 
   }
 
   spec filled = pattern
-  prove has_every_block(job, order_of(filled))
-  proof order.counts_every_block(job, order_of(filled))
   pattern.grow_to(before.size, none)
   proof layout.ignores_last_spares(pattern, filled.size)
   pattern

@@ -59,9 +59,7 @@ pub fn Space.allocate(edit self, least: Size, most: Size) -> List<Address> {
   addresses.reserve(min(most, @free_count))
   @search_start = @first_free(@search_start)
   runs = @choose_runs(least, most)
-  for done, run in runs {
-    invariant addresses.size == total_size(runs[..done]) and ascends(addresses)
-
+  for run in runs {
     spec before = addresses
     for address in run.start..run.start + run.size {
       invariant addresses.size == before.size + address - run.start and ascends(addresses)

@@ -93,7 +93,6 @@ proof fn lists_planes(layout: Layout, job: Job) {
     layout.blocks_of(owner).has(layout.addresses[slot])
       and if owner is some(plane) { plane < job.planes.size }
   } by {
-    finds_slot(layout.pattern, slot)
     lists_blocks(layout, owner)
   }
 }

@@ -96,8 +96,6 @@ proof fn finds_bundle(volume: Volume, name: Text) {
   }
 
   if volume.bundles.get(name) is some(bundle) {
-    prove bundle.is_well_formed(name, volume.disk.block_size, volume.files)
-
     fit_on_disk(bundle.layout.addresses, volume.space)
     counts_every_block(bundle.job, order_of(bundle.layout.pattern))
     finds_files(volume, bundle.files)
@@ -329,12 +327,6 @@ proof fn stays_consistent_unbundled(
   prove every other: Text {
     if files.get(other) is some(file) {
       file.is_well_formed(other, before.disk.block_size, bundles)
-    }
-  }
-
-  prove every other: Text {
-    if bundles.get(other) is some(each) {
-      each.is_well_formed(other, before.disk.block_size, files)
     }
   }
 
