@@ -1,3 +1,5 @@
+import random
+
 // In the picture, a dot is a free block.
 fn space_like(picture: Str) -> Space {
   var space = Space.new(picture.size)
@@ -58,5 +60,53 @@ test "no block is lost or given out twice" (block_count: u8, steps: List<Step>) 
     }
 
     expect space.free_count == Int(block_count) - held.flatten().size
+  }
+}
+
+// Looks over a whole picture, and chooses the blocks that `allocate` should.
+fn expected_blocks(picture: [u8], least: Size, most: Size) -> List<Address> {
+  var gaps = List<List<Address>>()
+  for at, letter in picture {
+    if letter != '.' { continue }
+    if at == 0 or picture[at - 1] != '.' { gaps.push([]) }
+    gaps[gaps.size - 1].push(at)
+  }
+
+  if gaps.first_where(gap => gap.size >= most) is some(gap) { return gap[..most] }
+  var chosen = List<Address>()
+  for gap in gaps.sorted_by(gap => -gap.size) {
+    if chosen.size < least { chosen.extend(gap.first_items(most - chosen.size)) }
+  }
+
+  chosen.sorted()
+}
+
+test "it takes the first gap that's long enough, or else the longest ones" (seed: u32) {
+  var rng = random.new(seed), picture = List<u8>()
+
+  // Gaps may lie inside one word of the bitmap, end just at its edge, or cover several.
+  longest = [2, 10, 70, 300][rng.below(4)]
+  unit = [1, 1, 32][rng.below(3)]
+  for _ in 0..rng.below(30) {
+    picture.grow_by(
+      rng.below(longest + 1).round_up(unit),
+      if rng.below(2) == 0 { '.' } else { '#' },
+    )
+  }
+
+  var space = space_like(picture.utf8_lossy()), held = List<List<Address>>()
+  for _ in 0..30 {
+    if held.size > rng.below(8) {
+      addresses = held.swap_remove(rng.below(held.size))
+      space.release(addresses)
+      for at in addresses { picture[at] = '.' }
+    }
+
+    least = rng.below(min(space.free_count, 3 * longest) + 1)
+    most = least + rng.below(2) * rng.below(longest)
+    addresses = space.allocate(least, most)
+    expect addresses == expected_blocks(picture, least, most)
+    for at in addresses { picture[at] = '#' }
+    held.push(addresses)
   }
 }
