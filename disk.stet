@@ -164,20 +164,20 @@ pub fn Disk.move_blocks(edit self, moves: [Move]) {
   }
 
   if moves.is_empty() { return }
-  var pending = Pending(moves)
+  var pending = pending_of(moves)
   var carried = List.filled(@block_size, u8(0)), displaced = List.filled(@block_size, u8(0))
   for done, move in moves {
     invariant is_moved_so_far(moves, pending, old self, self, -1)
 
-    var target = pending.remove(move.source) else continue
+    var target = pending.swap_remove(move.source) else continue
     spec var source = move.source
     @read_block(move.source, edit carried)
-    while pending.remove(target) is some(next_target) {
+    while pending.swap_remove(target) is some(next_target) {
       invariant is_moved_so_far(moves, pending, old self, self, source)
       invariant every earlier in moves[..done + 1] { not pending.has(earlier.source) }
       invariant moves.has(Move { source, target }) and source != target and not pending.has(source)
       invariant carried == (old self).block(source)
-      decreases pending.count
+      decreases pending.size
 
       @read_block(target, edit displaced)
       @write_block(target, carried)
@@ -217,49 +217,22 @@ fn Disk.go_to(edit self, address: Address) {
   @head = address + 1
 }
 
-// The moves that have yet to be made. It has a target for each block from `first` on, which is the
-// block itself if it's staying. That's much faster than a hash table, as the sources lie close
-// together.
-type Pending { first: Address, targets: List<Address>, count: Size }
-  claim @count == leaving_before(@first, @targets, @targets.size)
+// The moves that have yet to be made, as a target for each source.
+type Pending = Map<Address, Address>
 
-fn Pending.new(moves: [Move]) -> Pending {
-  proved require are_separate(moves), every move in moves { move.source < Size.max_items() }
-  claim every move in moves { result.target_of(move.source) == move.target }
-  claim every address: Address {
-    not result.has(address) or any move in moves { move.source == address }
+fn pending_of(moves: [Move]) -> Pending {
+  proved require are_separate(moves)
+  claim every move in moves {
+    result.get(move.source) == if move.source == move.target { none } else { some(move.target) }
   }
 
-  first = moves.min_by(move => move.source)?.source
-    else return Pending { first: 0, targets: [], count: 0 }
-  last = moves.max_by(move => move.source)?.source else first
-  var targets = List.filled_by(last - first + 1, index => Address(first + index)), count = 0
-  for done, move in moves {
-    invariant every earlier in moves[..done] { targets[earlier.source - first] == earlier.target }
-    invariant every index, target in targets {
-      target == first + index or any earlier in 0..done { moves[earlier].source == first + index }
-    }
+  claim are_among(result, moves)
 
-    targets[move.source - first] = move.target
-    count += Int(move.target != move.source)
+  var pending = Pending()
+  pending.reserve(moves.size)
+  for move in moves {
+    if move.source != move.target { pending[move.source] = move.target }
   }
 
-  Pending { first, targets, count }
-}
-
-// Returns where a block has to go, or none if it's staying or has already been picked up.
-fn Pending.remove(edit self, source: Address) -> Address? {
-  claim (result is not none) == (old self).has(source)
-  claim result is none or result == (old self).target_of(source)
-  claim result is none or @count < old @count
-
-  claim every other: Address {
-    @target_of(other) == if other == source { source } else { (old self).target_of(other) }
-  }
-
-  index = source - @first
-  if (try @targets.get(index)) == source { return none }
-  proof one_target_changes(@first, @targets, index, source, @targets.size)
-  @count -= 1
-  replace(edit @targets[index], source)
+  pending
 }

@@ -52,32 +52,10 @@ pub proof fn finds_bytes(disk: Disk, addresses: [Address], index: Int) {
   }
 }
 
-spec fn Pending.target_of(self, source: Address) -> Address {
-  @targets.get(source - @first) else source
-}
-
-spec fn Pending.has(self, source: Address) -> Bool { @target_of(source) != source }
-
-// Counts the blocks among the first `end` that aren't staying.
-spec fn leaving_before(first: Int, targets: [Address], end: Int) -> Int {
-  require end <= targets.size
-  decreases end
-  claim 0 <= result <= max(end, 0)
-  claim if every index in 0..end { targets[index] == first + index } { result == 0 }
-
-  if end <= 0 { return 0 }
-  leaving_before(first, targets, end - 1) + Int(targets[end - 1] != first + end - 1)
-}
-
-proof fn one_target_changes(first: Int, targets: [Address], index: Int, target: Address, end: Int) {
-  require 0 <= index < targets.size, end <= targets.size
-  decreases end
-
-  spec change = Int(target != first + index) - Int(targets[index] != first + index)
-  claim leaving_before(first, targets.with_item_at(index, target), end)
-    == leaving_before(first, targets, end) + if index < end { change } else { 0 }
-
-  if end > 0 { one_target_changes(first, targets, index, target, end - 1) }
+spec fn are_among(pending: Pending, moves: [Move]) -> Bool {
+  every source: Address {
+    if pending.get(source) is some(target) { moves.has(Move { source, target }) }
+  }
 }
 
 // Each block that's still pending is where it was, and the others have arrived, except for the one
@@ -91,16 +69,14 @@ spec fn is_moved_so_far(
 ) -> Bool {
   (every move in moves {
     if pending.has(move.source) {
-      pending.target_of(move.source) == move.target
+      pending.get(move.source) == move.target
         and now.block(move.source) == before.block(move.source)
     } else {
       move.source == carried
         or (now.block(move.target) == before.block(move.source) and not pending.has(move.target))
     }
   })
-    and (every address: Address {
-      not pending.has(address) or any move in moves { move.source == address }
-    })
+    and are_among(pending, moves)
     and every address in 0..now.block_count {
       now.block(address) == before.block(address) or any move in moves { move.target == address }
     }
