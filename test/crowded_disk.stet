@@ -77,6 +77,9 @@ fn best_times(start: Volume) -> List<Duration> {
   var best = List.filled(Call.all.size, 1h)
   for _ in 0..5 {
     var volume = copy start
+
+    // A copy's directory has no room to spare, and growing it is a cost that many writes share.
+    volume.write("first", "")
     for number, call in Call.all {
       began = Clock.monotonic()
       for page in 0..page_count { make_call(edit volume, call, page) }
