@@ -5,21 +5,21 @@ must only panic explicitly
 part proofs/space
 
 import ./disk { Address, ascends }
+import ./gaps { Gap, GapTree, Gaps, joined }
 
 pub type Space {
   pub readonly block_count: Size,
   // One bit for each block, which is set if the block is in use.
   used: List<u64>,
   pub readonly free_count: Size,
-  // Every block before this one is in use, so searches can start here.
-  search_start: Address = 0,
-} where block_count <= Size.max_items(), used.size == (block_count + 63) / 64
+  // Finds the free blocks. It has a leaf for each word of `used`.
+  tree: GapTree,
+}
+  where block_count <= Size.max_items(),
+    used.size == (block_count + 63) / 64,
+    used.size <= tree.leaf_count
   claim @free_count == free_before(@used, @block_count)
-  claim @search_start <= @block_count
-  claim every address in 0..@search_start { is_set(@used, address) }
-
-// A stretch of adjacent blocks.
-data Run { start: Address, size: Size }
+  claim every word in 0..@tree.leaf_count { describes(@tree.leaf(word), @used, @block_count, word) }
 
 pub spec fn Space.is_free(self, address: Int) -> Bool {
   0 <= address < @block_count and not is_set(@used, address)
@@ -45,31 +45,42 @@ pub fn Space.new(block_count: Size) -> Space {
   claim every address in 0..block_count { result.is_free(address) }
 
   used = List.filled((block_count + 63) / 64, u64(0))
-  Space { block_count, used, free_count: block_count }
+  var tree = GapTree(used.size)
+  for word in 0..used.size {
+    invariant used.size <= tree.leaf_count and every other in 0..tree.leaf_count {
+      word <= other < used.size or describes(tree.leaf(other), used, block_count, other)
+    }
+
+    tree.set_leaf(word, gaps_in(used, block_count, word))
+  }
+
+  Space { block_count, used, free_count: block_count, tree }
 }
 
-// Takes from `least` to `most` blocks, and returns them in ascending order. A seek costs more than
-// a missing spare block, so it settles for fewer than `most` if that keeps them adjacent.
+// Takes from `least` to `most` blocks, and returns them in ascending order. They're from the first
+// gap with room for `most`, or else from the fewest gaps with room for `least`, since a seek costs
+// more than a missing spare block.
 pub fn Space.allocate(edit self, least: Size, most: Size) -> List<Address> {
   require least <= most, least <= @free_count
   claim least <= result.size <= most and ascends(result)
   claim @has_taken(old self, result)
 
-  var addresses = List<Address>()
-  addresses.reserve(min(most, @free_count))
-  @search_start = @first_free(@search_start)
-  runs = @choose_runs(least, most)
-  for run in runs {
-    spec before = addresses
-    for address in run.start..run.start + run.size {
-      invariant addresses.size == before.size + address - run.start and ascends(addresses)
-      invariant every taken in addresses { @is_free(taken) and taken < address }
+  if @free_count == 0 { return [] }
+  start = @best_start(most)
+  if @free_run_size(start, most) == most { return @allocate_at(start, most) }
 
-      addresses.push(address)
-    }
+  var addresses = List<Address>()
+  while addresses.size < least {
+    invariant addresses.size <= most and @has_taken(old self, addresses)
+    invariant addresses.all_distinct(address => address)
+    decreases least - addresses.size
+
+    addresses.append(@allocate_at(@best_start(most), most - addresses.size))
   }
 
-  @occupy(addresses)
+  spec unsorted = addresses
+  addresses.sort()
+  proof permutation_distinct(unsorted, addresses, address => address)
   addresses
 }
 
@@ -77,6 +88,7 @@ pub fn Space.allocate(edit self, least: Size, most: Size) -> List<Address> {
 pub fn Space.allocate_at(edit self, start: Address, most: Size) -> List<Address> {
   require start <= @block_count
   claim result.size <= most and every index, address in result { address == start + index }
+  claim result.size == most or not (old self).is_free(start + result.size)
   claim @has_taken(old self, result)
 
   addresses = List.filled_by(@free_run_size(start, most), index => Address(start + index))
@@ -96,9 +108,9 @@ pub fn Space.release(edit self, addresses: [Address]) {
     spec before = @used
     clear_bit(edit @used, address)
     proof one_differs(@used, before, address, @block_count)
-    @search_start = min(@search_start, address)
   }
 
+  update_leaves(edit @tree, @used, @block_count, addresses)
   @free_count += addresses.size
 }
 
@@ -116,84 +128,25 @@ fn Space.occupy(edit self, addresses: [Address]) {
     proof one_differs(before, @used, address, @block_count)
   }
 
+  update_leaves(edit @tree, @used, @block_count, addresses)
   @free_count -= addresses.size
 }
 
-// Returns the first run with room for `most`, or else the fewest runs with room for `least`.
-fn Space.choose_runs(self, least: Size, most: Size) -> List<Run> {
-  proved require least <= most, least <= @free_count
-  proved require @search_start == @block_count or @is_free(@search_start)
-  claim least <= total_size(result) <= most and are_in_order(result)
-  claim every run in result { @has_free(run) }
+// Returns the start of the first gap with room for `size` blocks, or else of the longest.
+fn Space.best_start(self, size: Size) -> Address {
+  proved require @free_count > 0
+  claim @is_free(result)
 
-  var short_runs = List<Run>(), start = @search_start
-  while start < @block_count {
-    invariant start == @block_count or @is_free(start)
-    invariant total_size(short_runs) == free_before(@used, start) and are_in_order(short_runs)
-    invariant every run in short_runs {
-      @has_free(run) and run.size > 0 and run.start + run.size <= start
-    }
+  proof finds_free_leaf(self)
+  found = @tree.find(size)
 
-    decreases @block_count - start
-
-    run = Run { start, size: @free_run_size(start, most) }
-    if run.size == most { return [run] }
-    short_runs.push(run)
-
-    // The block just after a short run isn't free.
-    start = @first_free(start + run.size + 1)
-    proof counts_run(@used, run.start, run.start + run.size, start)
+  // The tree only knows a word's longest gap, and an earlier one in that word may have room too.
+  if gaps_in(@used, @block_count, found.start / 64, size) is some(nearby)
+      and nearby.longest.size() >= size {
+    return nearby.longest.start
   }
 
-  @fewest_of(short_runs, least, most)
-}
-
-// Picks the longest runs until they have room for `least`, and returns them in order.
-fn Space.fewest_of(self, take runs: List<Run>, least: Size, most: Size) -> List<Run> {
-  proved require least <= most, least <= total_size(runs), are_in_order(runs)
-  proved require every run in runs { @has_free(run) and run.size > 0 }
-  claim least <= total_size(result) <= most and are_in_order(result)
-  claim every run in result { @has_free(run) }
-
-  prove are_apart(runs)
-  runs.sort_by_int(run => -run.size)
-  var chosen = List<Run>(), total = 0
-  for done, run in runs {
-    invariant total == total_size(chosen) and total <= most and chosen.size == done
-    invariant total >= least or total == total_size(runs[..done])
-    invariant every index, part in chosen {
-      part.start == runs[index].start and 0 < part.size <= runs[index].size
-    }
-
-    if total >= least { break }
-    size = min(run.size, most - total)
-    chosen.push(Run { start: run.start, size })
-    total += size
-  }
-
-  chosen.sort_by_int(run => run.start)
-  chosen
-}
-
-// Returns the first free block at or after `start`, or the disk's end if there's none.
-fn Space.first_free(self, start: Address) -> Address {
-  claim min(start, @block_count) <= result <= @block_count
-  claim result == @block_count or @is_free(result)
-  claim every address in start..result { @is_used(address) }
-
-  var at = start
-  while at < @block_count {
-    invariant start <= at
-      and every address in start..min(at, @block_count) { is_set(@used, address) }
-    decreases @block_count - at
-
-    free = ~@used[at / 64] >> (at % 64)
-    proof finds_first_bit(~@used[at / 64], at % 64)
-    if free != 0 { return min(at + Int(free.trailing_zeros()), @block_count) }
-    at += 64 - at % 64
-  }
-
-  @block_count
+  found.start
 }
 
 // Counts the adjacent free blocks that begin at `start`, up to `most` of them.
@@ -216,6 +169,48 @@ fn Space.free_run_size(self, start: Address, most: Size) -> Size {
   }
 
   end - start
+}
+
+// Tells the tree of the words whose bits have changed.
+fn update_leaves(edit tree: GapTree, used: [u64], block_count: Size, changed: [Address]) {
+  proved require used.size == (block_count + 63) / 64, used.size <= tree.leaf_count
+  proved require every address in changed { address < block_count }
+  proved require are_described_except(tree, used, block_count, changed)
+  claim tree.leaf_count == old tree.leaf_count
+  claim every word in 0..tree.leaf_count { describes(tree.leaf(word), used, block_count, word) }
+
+  for done, address in changed {
+    invariant tree.leaf_count == old tree.leaf_count
+    invariant are_described_except(tree, used, block_count, changed[done..])
+
+    word = address / 64
+    if changed.get(done + 1) is some(next) and next / 64 == word { continue }
+    tree.set_leaf(word, gaps_in(used, block_count, word))
+  }
+}
+
+// Finds the gaps in one word of the bitmap. It stops once it has one of `enough` blocks.
+fn gaps_in(used: [u64], block_count: Size, word: Size, enough: Size = 64) -> Gaps? {
+  proved require word < used.size, used.size == (block_count + 63) / 64
+  claim describes(result, used, block_count, word)
+
+  (start, end) = (64 * word, min(64 * word + 64, block_count))
+  if used[word] == 0 { return Gaps.only(Gap { start, end }) }
+
+  var gaps: Gaps? = none
+  for address in start..end {
+    invariant if gaps is some(found) {
+      start_free(found, used, block_count, word)
+    } else {
+      every earlier in start..address { is_set(used, earlier) }
+    }
+
+    if (used[word] >> (address % 64)) & 1 == 1 { continue }
+    gaps = joined(gaps, Gaps.only(Gap { start: address, end: address + 1 }))
+    if gaps is some(found) and found.longest.size() >= enough { break }
+  }
+
+  gaps
 }
 
 fn set_bit(edit bits: [u64], address: Address) {

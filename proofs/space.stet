@@ -2,27 +2,41 @@
 
 part of space
 
-spec fn Space.has_free(self, run: Run) -> Bool {
-  run.start + run.size <= @block_count
-    and every address in run.start..run.start + run.size { @is_free(address) }
+// Whether a leaf's gaps begin at free blocks of its word, and it only has none if the word is full.
+spec fn describes(leaf: Gaps?, used: [u64], block_count: Int, word: Int) -> Bool {
+  if leaf is some(gaps) { return start_free(gaps, used, block_count, word) }
+  every address in 64 * word..min(64 * word + 64, block_count) { is_set(used, address) }
 }
 
-spec fn total_size(runs: [Run]) -> Int { runs.sum(run => run.size) }
+spec fn start_free(gaps: Gaps, used: [u64], block_count: Int, word: Int) -> Bool {
+  is_free_in(gaps.first.start, used, block_count, word)
+    and is_free_in(gaps.last.start, used, block_count, word)
+    and is_free_in(gaps.longest.start, used, block_count, word)
+}
 
-spec fn are_in_order(runs: [Run]) -> Bool {
-  every later in 0..runs.size {
-    every earlier in 0..later {
-      runs[earlier].start + runs[earlier].size <= runs[later].start
-    }
+spec fn is_free_in(address: Int, used: [u64], block_count: Int, word: Int) -> Bool {
+  64 * word <= address < min(64 * word + 64, block_count) and not is_set(used, address)
+}
+
+spec fn are_described_except(
+  tree: GapTree,
+  used: [u64],
+  block_count: Int,
+  changed: [Address],
+) -> Bool {
+  every word in 0..tree.leaf_count {
+    describes(tree.leaf(word), used, block_count, word)
+      or any address in changed { address / 64 == word }
   }
 }
 
-spec fn are_apart(runs: [Run]) -> Bool {
-  every later in 0..runs.size {
-    every earlier in 0..later {
-      runs[earlier].start + runs[earlier].size <= runs[later].start
-        or runs[later].start + runs[later].size <= runs[earlier].start
-    }
+// A free block is in some leaf's gap.
+proof fn finds_free_leaf(space: Space) {
+  require space.free_count > 0
+  claim any word in 0..space.tree.leaf_count { space.tree.leaf(word) is not none }
+
+  prove every address in 0..space.block_count {
+    is_set(space.used, address) or space.tree.leaf(address / 64) is not none
   }
 }
 
@@ -34,16 +48,6 @@ proof fn one_differs(emptier: [u64], fuller: [u64], address: Int, end: Int) {
   }
 
   claim free_before(emptier, end) == free_before(fuller, end) + Int(address < end)
-}
-
-// The blocks from `start` to `end` are free, and those from there to `next` aren't.
-proof fn counts_run(used: [u64], start: Int, end: Int, next: Int) {
-  require 0 <= start <= end <= next
-  require every address in start..next { is_set(used, address) == (address >= end) }
-  claim free_before(used, next) == free_before(used, start) + end - start
-  decreases next
-
-  if next > start { counts_run(used, start, min(end, next - 1), next - 1) }
 }
 
 // Shifting a word and counting its trailing zeros finds its first set bit from `start` on.
