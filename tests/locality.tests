@@ -78,3 +78,51 @@ test "a plane that shrinks moves no other" (seed: u32) {
 
   expect disturbed_by(edit volume, plane, 1 + rng.below(4)) == []
 }
+
+// Says whether the press could print with these buffers if only the changed plane's blocks moved.
+// That plane takes each vacant slot that its buffer has room for, as no later one could be better.
+fn can_leave_others(volume: Volume, planes: [Plane], changed: Size, limits: [Int]) -> Bool {
+  var owners = List.filled(volume.addresses_of("x")[0], changed)
+  for number, plane in planes {
+    for address in volume.addresses_of(plane.file) { owners[address] = number }
+  }
+
+  var unread = planes.map(plane => Int(plane.needs.sum())), held = List.filled(planes.size, 0)
+  var slot = 0
+  for band in 0..band_count {
+    while any number, plane in planes { held[number] < plane.needs[band] } {
+      owner = owners.get(slot) else return false
+      slot += 1
+      size = min(block_size, unread[owner])
+      if held[owner] + size <= limits[owner] {
+        held[owner] += size
+        unread[owner] -= size
+      } else if owner != changed {
+        return false
+      }
+    }
+
+    for number, plane in planes { held[number] -= plane.needs[band] }
+  }
+
+  true
+}
+
+test "after any edits, other planes move only if the headroom leaves no other way" (seed: u32) {
+  var rng = random.new(seed)
+  var (volume, planes) = long_page(edit rng)
+
+  // Four such edits can't outgrow the spare blocks, which would weave the bundle afresh.
+  for _ in 0..4 {
+    changed = rng.below(4)
+    headroom = rng.below(5)
+    planes[changed].needs[rng.below(band_count)] = rng.below(4 * block_size)
+    before = volume
+    has_moved = disturbed_by(edit volume, planes[changed], headroom) != []
+
+    var fresh = copy volume
+    fresh.reweave("page")
+    limits = fresh.buffer_sizes("page").map(size => size + headroom * block_size)
+    expect has_moved != can_leave_others(before, planes, changed, limits)
+  }
+}
