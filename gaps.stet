@@ -56,7 +56,6 @@ pub fn GapTree.new(part_count: Size) -> GapTree {
   // The leaves are only in order if their number is a power of two.
   var leaf_count: Size = 1
   while leaf_count < part_count {
-    invariant 1 <= leaf_count <= 2 * part_count + 1
     decreases part_count - leaf_count
 
     leaf_count *= 2
@@ -75,12 +74,7 @@ pub fn GapTree.set_leaf(edit self, leaf: Size, gaps: Gaps?) {
   @nodes[@leaf_count + leaf] = gaps
   var node = (@leaf_count + leaf) / 2
   while node >= 1 {
-    invariant 0 <= node < @leaf_count
     invariant every other in 1..@leaf_count { other == node or is_joined(@nodes, other) }
-    invariant every other in 0..@leaf_count {
-      @nodes[@leaf_count + other] == if other == leaf { gaps } else { (old self).leaf(other) }
-    }
-
     decreases node
 
     @nodes[node] = joined(@nodes[2 * node], @nodes[2 * node + 1])

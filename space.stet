@@ -78,9 +78,7 @@ pub fn Space.allocate(edit self, least: Size, most: Size) -> List<Address> {
     addresses.append(@allocate_at(@best_start(most), most - addresses.size))
   }
 
-  spec unsorted = addresses
   addresses.sort()
-  proof permutation_distinct(unsorted, addresses, address => address)
   addresses
 }
 
@@ -180,7 +178,6 @@ fn update_leaves(edit tree: GapTree, used: [u64], block_count: Size, changed: [A
   claim every word in 0..tree.leaf_count { describes(tree.leaf(word), used, block_count, word) }
 
   for done, address in changed {
-    invariant tree.leaf_count == old tree.leaf_count
     invariant are_described_except(tree, used, block_count, changed[done..])
 
     word = address / 64

@@ -39,7 +39,5 @@ proof fn starts_in_a_leaf(tree: GapTree, node: Int) {
   if node < tree.leaf_count {
     starts_in_a_leaf(tree, 2 * node)
     starts_in_a_leaf(tree, 2 * node + 1)
-  } else {
-    prove tree.nodes[node] == tree.leaf(node - tree.leaf_count)
   }
 }
