@@ -2,7 +2,8 @@
 
 ## Open questions
 - **Does the directory have to be on the disk too?** SPEC.md speaks only of the files' blocks, so names, sizes and bundles are kept in memory beside the simulated disk. A volume can't be saved and mounted again.
-- **How local is "locally"?** Keeping the exact order of first need would shift most of a bundle after a small edit, and never moving another plane could make the buffers as large as the page. So a replacement leaves the other planes where they are for as long as each buffer stays within a headroom of the smallest possible, and the caller can choose that headroom.
+- **How local is "locally"?** Keeping the exact order of first need would shift most of a bundle after a small edit, and never moving another plane could make the buffers as large as the page. So a replacement leaves the other planes where they are for as long as each buffer stays within a headroom of the smallest possible, and the caller can choose that headroom. That isn't always local. Where a buffer is already at its limit, a small edit can move blocks far from it. And a bundle that outgrows its spare blocks by even one, with another file just after it, is moved whole. The alternatives are to let the buffers grow past the headroom, and to put the extra blocks elsewhere at the cost of a seek.
+- **Should a long stretch of spare blocks count as a seek?** A plane that shrinks leaves its blocks in the bundle until `reweave`, and the meter shows no cost for passing over them, though a real press would wait. The alternative is to count a seek for a stretch over some length.
 
 ## Rules that always hold
 1. Each file reads back exactly as it was written, alone or in its bundle, whatever is done to the other files.
