@@ -70,11 +70,11 @@ pub fn Space.allocate(edit self, least: Size, most: Size) -> List<Address> {
   if @free_run_size(start, most) == most { return @allocate_at(start, most) }
 
   var addresses = List<Address>()
-  while addresses.size < least {
-    invariant addresses.size <= most and @has_taken(old self, addresses)
+  for gap_count in 0..least {
+    invariant gap_count <= addresses.size <= most and @has_taken(old self, addresses)
     invariant addresses.all_distinct(address => address)
-    decreases least - addresses.size
 
+    if addresses.size >= least { break }
     addresses.append(@allocate_at(@best_start(most), most - addresses.size))
   }
 
