@@ -171,6 +171,7 @@ pub fn Disk.move_blocks(edit self, moves: [Move]) {
 
     var target = pending.swap_remove(move.source) else continue
     spec var source = move.source
+    prove moves[done] == Move { source, target }
     @read_block(move.source, edit carried)
     while pending.swap_remove(target) is some(next_target) {
       invariant is_moved_so_far(moves, pending, old self, self, source)
