@@ -1,9 +1,8 @@
 # Notes
 
 ## Open questions
-- **Does the directory have to be on the disk too?** SPEC.md speaks only of the files' blocks, so names, sizes and bundles are kept in memory beside the simulated disk. A volume can't be saved and mounted again.
-- **How local is "locally"?** Keeping the exact order of first need would shift most of a bundle after a small edit, and never moving another plane could make the buffers as large as the page. So a replacement leaves the other planes where they are for as long as each buffer stays within a headroom of the smallest possible, and the caller can choose that headroom. That isn't always local. Where a buffer is already at its limit, a small edit can move blocks far from it. And a bundle that outgrows its spare blocks by even one, with another file just after it, is moved whole. The alternatives are to let the buffers grow past the headroom, and to put the extra blocks elsewhere at the cost of a seek.
-- **Should a long stretch of spare blocks count as a seek?** A plane that shrinks leaves its blocks in the bundle until `reweave`, and the meter shows no cost for passing over them, though a real press would wait. The alternative is to count a seek for a stretch over some length.
+- **Should the room that a move makes belong to the bundle?** When a band makes its bundle move, the ticket puts "room for the next bands" before spare blocks, and doesn't say whose that room is. It's left free, so that a job never keeps blocks from other files without asking. The alternative is to hold it until the bundle is finished.
+- **Should the headroom still bind after more bands?** A replacement may leave a plane's last block early because it's nearly empty. A later band fills that block, and mustn't move it, so that buffer can end up less than one block over the headroom. The reported sizes are still enough, and `reweave` undoes it.
 
 ## Rules that always hold
 1. Each file reads back exactly as it was written, alone or in its bundle, whatever is done to the other files.
@@ -11,7 +10,9 @@
 3. The reported buffers are enough to print the job in one forward pass, and the head never goes back during it.
 4. No reported buffer could be one byte smaller for that order.
 5. Replacing a plane never starves the press: no buffer ends up more than the headroom above what a fresh weave needs.
-6. A call that's refused changes nothing, and no block is ever lost or given to two files.
+6. A call that's refused changes nothing, and no block is ever lost or given to two files. So a band is added to all its planes or to none.
+7. After every band, a job with no replaced plane has the same bytes, order of blocks and buffer sizes as if it had been written whole and woven.
+8. Adding a band moves nothing while the blocks further along can hold it, and never disturbs a file outside the bundle.
 
 ## Other rules
 - A buffer takes whole blocks, except that a file's last block counts only for the bytes that it has. A band's bytes are freed when it's printed, and the press reads nothing while it prints.
@@ -23,4 +24,13 @@
 - On a crowded disk, a weave gets fewer spare blocks than were asked for. If no free stretch is long enough, it uses the fewest that are, and a stream seeks forward between them.
 - A stream may begin with a seek back to the bundle's first block.
 - In a replacement, a slot that several planes could take goes to the block that's due first.
-- The head glides over a spare block, which counts as neither a read nor a seek.
+- A bundle that outgrows its spare blocks in a replacement, with another file just after it, is moved whole, so that it needs no seek.
+- In a stream, the head glides over spare blocks, however many, which counts as neither a read nor a seek.
+- Starting a bundle is refused, in this order, if the bundle exists, no file is named, a file is named twice or already exists, or too few blocks are free for the room. The room is chosen as a weave chooses its blocks.
+- A band is refused, in this order, if there's no such bundle, the number of planes is wrong, or the free blocks and all the bundle's empty ones are too few.
+- A band's bytes first fill each plane's last block. Its new blocks go after the bundle's last filled one, in the planes' order: into the bundle's own empty blocks, and then into the nearest free ones beyond those. A bundle with no blocks looks from the disk's start.
+- If those are too few, free blocks between the pieces of the room count too. The band then takes the nearest blocks after the last filled one, and the rest of the room is freed.
+- Bands leave spare blocks by the bundle's count of filled ones: at 5 percent, before the 21st, the 41st and so on. If there's too little space further along, a band leaves out its last spares, and only as many as it has to.
+- A band that doesn't fit further along has its bundle woven afresh, with as many free blocks after it as it has filled, or all that the disk has. It gets spare blocks only from what's left over.
+- A replacement treats the room as free blocks: it takes only those that run on from the bundle without a break, up to the bundle's share of spare ones. If it has to weave the bundle afresh, the room that's left goes along.
+- Reweaving or ending a bundle frees its room. Finishing it frees every empty block after its last filled one, spare or room.
