@@ -112,6 +112,32 @@ pub fn GapTree.find(self, size: Size) -> Gap {
   gaps.longest
 }
 
+// Returns the first leaf from `start` on that has a gap.
+pub fn GapTree.next_leaf(self, start: Size) -> Size? {
+  claim if result is some(leaf) { start <= leaf < @leaf_count and @leaf(leaf) is not none }
+  claim every leaf in start..(result else @leaf_count) { @leaf(leaf) is none }
+
+  if start >= @leaf_count { return none }
+
+  // It goes right past the parts that are full, and up a level whenever a parent begins there.
+  var node = @leaf_count + start, level_end = @nodes.size
+  while @nodes[node] is none {
+    decreases level_end - node
+
+    node += 1
+    if node == level_end { return none }
+    if node % 2 == 0 { (node, level_end) = (node / 2, level_end / 2) }
+  }
+
+  while node < @leaf_count {
+    decreases @nodes.size - node
+
+    node = if @nodes[2 * node] is none { 2 * node + 1 } else { 2 * node }
+  }
+
+  node - @leaf_count
+}
+
 // Whether some leaf has a gap that begins at this address.
 pub spec fn GapTree.has_gap_at(self, address: Address) -> Bool {
   any leaf in 0..@leaf_count {

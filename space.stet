@@ -94,6 +94,24 @@ pub fn Space.allocate_at(edit self, start: Address, most: Size) -> List<Address>
   addresses
 }
 
+// Takes the nearest free blocks from `start` on, up to `most` of them.
+pub fn Space.allocate_from(edit self, start: Address, most: Size) -> List<Address> {
+  claim result.size <= most and ascends(result) and every address in result { start <= address }
+  claim @has_taken(old self, result)
+
+  var addresses = List<Address>(), at = start
+  while addresses.size < most {
+    decreases most - addresses.size
+
+    free = @next_free(at) else break
+    run = @allocate_at(free, most - addresses.size)
+    at = free + run.size
+    addresses.append(run)
+  }
+
+  addresses
+}
+
 pub fn Space.release(edit self, addresses: [Address]) {
   proved require ascends(addresses), every address in addresses { @is_used(address) }
   claim (old self).has_taken(self, addresses)
@@ -145,6 +163,24 @@ fn Space.best_start(self, size: Size) -> Address {
   }
 
   found.start
+}
+
+// Returns the first free block from `start` on.
+fn Space.next_free(self, start: Address) -> Address? {
+  claim if result is some(address) { start <= address and @is_free(address) }
+  claim every address in start..(result else @block_count) { not @is_free(address) }
+
+  if @next_free_in_word(start) is some(address) { return address }
+  word = try @tree.next_leaf(start / 64 + 1)
+  @next_free_in_word(64 * word)
+}
+
+fn Space.next_free_in_word(self, start: Address) -> Address? {
+  for address in start..min(64 * (start / 64) + 64, @block_count) {
+    if (@used[address / 64] >> (address % 64)) & 1 == 0 { return address }
+  }
+
+  none
 }
 
 // Counts the adjacent free blocks that begin at `start`, up to `most` of them.

@@ -81,11 +81,9 @@ fn expected_blocks(picture: [u8], least: Size, most: Size) -> List<Address> {
   chosen.sorted()
 }
 
-test "it takes the first gap that's long enough, or else the longest ones" (seed: u32) {
-  var rng = random.new(seed), picture = List<u8>()
-
-  // Gaps may lie inside one word of the bitmap, end just at its edge, or cover several.
-  longest = [2, 10, 70, 300][rng.below(4)]
+// Gaps may lie inside one word of the bitmap, end just at its edge, or cover several.
+fn random_picture(edit rng: random.Rng, longest: Int) -> List<u8> {
+  var picture = List<u8>()
   unit = [1, 1, 32][rng.below(3)]
   for _ in 0..rng.below(30) {
     picture.grow_by(
@@ -94,6 +92,13 @@ test "it takes the first gap that's long enough, or else the longest ones" (seed
     )
   }
 
+  picture
+}
+
+test "it takes the first gap that's long enough, or else the longest ones" (seed: u32) {
+  var rng = random.new(seed)
+  longest = [2, 10, 70, 300][rng.below(4)]
+  var picture = random_picture(edit rng, longest)
   var space = space_like(picture.utf8_lossy()), held = List<List<Address>>()
   for _ in 0..30 {
     if held.size > rng.below(8) {
@@ -108,5 +113,21 @@ test "it takes the first gap that's long enough, or else the longest ones" (seed
     expect addresses == expected_blocks(picture, least, most)
     for at in addresses { picture[at] = '#' }
     held.push(addresses)
+  }
+}
+
+test "from a given block on, it takes the nearest free ones" (seed: u32) {
+  var rng = random.new(seed)
+  longest = [2, 10, 70, 300][rng.below(4)]
+  var picture = random_picture(edit rng, longest)
+  var space = space_like(picture.utf8_lossy())
+  for _ in 0..30 {
+    start = rng.below(picture.size + 2)
+    most = rng.below(2 * longest)
+    free = List.filled_by(picture.size, at => Address(at)).filter(at => picture[at] == '.')
+    addresses = space.allocate_from(start, most)
+    expect addresses == free.filter(at => at >= start).first_items(most)
+    expect space.free_count == free.size - addresses.size
+    for at in addresses { picture[at] = '#' }
   }
 }
