@@ -9,7 +9,7 @@ pub data Plane { file: Text, needs: List<Size> }
 // without pushing the others far.
 pub type SparePercent = Int where 0 <= it <= 100
 
-// A bundle owns all the slots of its layout, including the spare ones.
+// A bundle owns all the slots of its layout, including the spare ones and the room.
 type Bundle { files: List<Text>, job: Job, spare_percent: SparePercent, layout: Layout }
 
 // Makes these files a bundle, and interleaves their blocks by the band that first needs them. Each
@@ -45,7 +45,7 @@ pub fn Volume.weave(edit self, name: Str, planes: [Plane], spare_percent: SpareP
   proof finds_first_need(self, name)
 }
 
-// Ends a bundle, and frees its spare blocks. Its files stay where they are.
+// Ends a bundle, and frees its spare blocks and its room. Its files stay where they are.
 pub fn Volume.unbundle(edit self, name: Str) fails Refusal {
   claim succeeds == (old @bundles).has(name)
   claim if fails { identical(self, old self) }

@@ -46,6 +46,14 @@ pub fn Demand.band_at(self, offset: Size) -> Size {
 pub data Job { block_size: BlockSize, band_count: Size, planes: List<Demand> }
   where every demand in planes { demand.offsets.size == band_count + 1 }
 
+// Makes a job of no bands.
+pub fn Job.empty(block_size: BlockSize, plane_count: Size) -> Job {
+  claim result.block_size == block_size and result.planes.size == plane_count
+  claim result.band_count == 0
+
+  Job { block_size, band_count: 0, planes: List.filled(plane_count, Demand { offsets: [0] }) }
+}
+
 pub spec fn Job.blocks_of(self, plane: Int) -> Int {
   (@planes.get(plane)?.file_size() else 0).ceil_div(@block_size)
 }

@@ -12,9 +12,22 @@ import ./order { blocks_in, is_by_first_need, is_needed_by }
 pub type Pattern = List<PlaneNumber?>
 
 // A bundle's slots. Their addresses ascend, so the head only goes forward as it visits them.
-pub type Layout { pub readonly addresses: List<Address>, pub readonly pattern: Pattern }
-  where addresses.size == pattern.size
-  claim ascends(@addresses)
+pub type Layout {
+  pub readonly addresses: List<Address>,
+  pub readonly pattern: Pattern,
+  // The slot after the last filled one. It's kept so that adding a block needs no search.
+  pub readonly filled_end: Size,
+  // The slots from here on are room: spare ones that are set aside for bands to come.
+  pub readonly room_start: Size,
+} where addresses.size == pattern.size, filled_end <= room_start <= pattern.size
+  claim ascends(@addresses) and is_filled_to(@pattern, @filled_end)
+
+// Whether a pattern's last filled slot is the one before `end`.
+pub spec fn is_filled_to(pattern: [PlaneNumber?], end: Int) -> Bool {
+  0 <= end <= pattern.size
+    and (end == 0 or pattern[end - 1] is not none)
+    and every slot in end..pattern.size { pattern[slot] is none }
+}
 
 // The order of a pattern's blocks, without its spare slots.
 pub spec fn order_of(pattern: [PlaneNumber?]) -> [PlaneNumber] {
@@ -52,7 +65,14 @@ pub fn Layout.spread(order: [PlaneNumber], take addresses: List<Address>) -> Lay
     }
   }
 
-  Layout { addresses, pattern }
+  (filled_end, room_start) = (filled_end_of(pattern), pattern.size)
+  Layout { addresses, pattern, filled_end, room_start }
+}
+
+fn filled_end_of(pattern: [PlaneNumber?]) -> Size {
+  claim is_filled_to(pattern, result)
+
+  if pattern.find_last_where(owner => owner is not none) is some(last) { last + 1 } else { 0 }
 }
 
 pub fn Layout.order(self) -> List<PlaneNumber> {
@@ -86,8 +106,8 @@ pub fn Layout.spare_addresses(self) -> List<Address> {
   spares
 }
 
-// Adds spare slots at the end.
-pub fn Layout.add_spares(edit self, addresses: [Address]) {
+// Adds slots to the room.
+pub fn Layout.add_room(edit self, addresses: [Address]) {
   proved require ascends(@addresses + addresses)
   claim @addresses == old @addresses + addresses and order_of(@pattern) == order_of(old @pattern)
 
@@ -96,11 +116,24 @@ pub fn Layout.add_spares(edit self, addresses: [Address]) {
   proof ignores_last_spares(@pattern, old @pattern.size)
 }
 
-// Gives the same slots other owners.
+// Removes the slots from `start` on, which have to be empty, and returns their addresses.
+pub fn Layout.split_off(edit self, start: Size) -> List<Address> {
+  require @filled_end <= start <= @pattern.size
+  claim @addresses == (old @addresses)[..start] and result == (old @addresses)[start..]
+  claim @pattern == (old @pattern)[..start]
+
+  @room_start = min(@room_start, start)
+  @pattern.truncate(start)
+  @addresses.split_off(start)
+}
+
+// Gives the same slots other owners, and leaves none of them as room.
 pub fn Layout.set_pattern(edit self, take pattern: Pattern) {
   require pattern.size == @pattern.size
   claim @pattern == pattern and @addresses == old @addresses
 
+  @filled_end = filled_end_of(pattern)
+  @room_start = pattern.size
   @pattern = pattern
 }
 

@@ -5,3 +5,12 @@ test "spare slots are spread evenly" {
   expect layout.blocks_by_plane(3) == [[10, 12, 14, 21], [11, 20], []]
   expect layout.spare_addresses() == [13, 22]
 }
+
+test "room comes after the spare slots, and either can be split off" {
+  var layout = Layout.spread([0, 1], [10, 11, 12])
+  layout.add_room([20, 21])
+  expect layout.filled_end == 2 and layout.room_start == 3
+  expect layout.split_off(4) == [21] and layout.room_start == 3
+  expect layout.split_off(2) == [12, 20] and layout.room_start == 2
+  expect layout.pattern == [0, 1] and layout.addresses == [10, 11]
+}

@@ -103,5 +103,5 @@ fn Bundle.top_up_spares(edit self, edit space: Space) {
 
   last = @layout.addresses.last() else return
   wanted = with_spares(@job.block_count(), @spare_percent) - @layout.addresses.size
-  if wanted > 0 { @layout.add_spares(space.allocate_at(last + 1, wanted)) }
+  if wanted > 0 { @layout.add_room(space.allocate_at(last + 1, wanted)) }
 }

@@ -16,6 +16,14 @@ pub spec fn Volume.keeps_other_files(self, before: Volume, changed: Text) -> Boo
   every name: Text { name == changed or @contents(name) == before.contents(name) }
 }
 
+// Whether every file but these has the same bytes as in `before`, in the same blocks.
+pub spec fn Volume.leaves_files_alone(self, before: Volume, changed: [Text]) -> Bool {
+  every name: Text {
+    changed.has(name)
+      or (@files.get(name) == before.files.get(name) and @contents(name) == before.contents(name))
+  }
+}
+
 // Whether the files and the bundles agree with each other.
 spec fn is_well_formed(
   block_size: BlockSize,
@@ -133,6 +141,14 @@ spec fn Volume.can_be_a_plane(self, plane: Plane, band_count: Int) -> Bool {
     and file.bundle is none
     and plane.needs.size == band_count
     and plane.needs.sum() == file.size
+}
+
+spec fn Volume.can_start(self, name: Text, files: [Text], room: Size) -> Bool {
+  not @bundles.has(name) and @are_new_files(files) and room <= @free_blocks()
+}
+
+spec fn Volume.are_new_files(self, files: [Text]) -> Bool {
+  files.size > 0 and are_different(files) and every file in files { not @files.has(file) }
 }
 
 // A new plane has to fit in its old blocks, its bundle's spare ones and the free ones.

@@ -6,7 +6,7 @@ pub module
 must only panic explicitly
 must terminate
 
-part bundles, moving, reweaving, rules, proofs/moving, proofs/weave
+part bands, bundles, moving, reweaving, rules, proofs/moving, proofs/weave
 
 import ./buffers { are_just_enough, is_within_headroom, smallest_buffers }
 import ./disk { Disk, Move, are_separate, ascends, same_blocks_same_bytes }
@@ -29,6 +29,7 @@ pub type Refusal =
   | bundle_exists(Text)
   | no_planes
   // Each of these holds the name of the file that's at fault.
+  | file_exists(Text)
   | in_a_bundle(Text)
   | not_in_a_bundle(Text)
   | listed_twice(Text)
@@ -44,6 +45,7 @@ Refusal is Shown {
       :no_such_bundle(bundle) => "there's no bundle named {bundle}"
       :bundle_exists(bundle) => "there's already a bundle named {bundle}"
       :no_planes => "a bundle needs at least one plane"
+      :file_exists(file) => "there's already a file named {file}"
       :in_a_bundle(file) => "{file} is in a bundle"
       :not_in_a_bundle(file) => "{file} isn't in a bundle"
       :listed_twice(file) => "{file} is listed twice"
@@ -61,10 +63,17 @@ pub type Volume { disk: Disk, space: Space, files: Map<Text, File>, bundles: Map
   // No block is ever lost or given to two files.
   claim are_accounted_for(@space, @files, @bundles)
   // These cover any call that's added later, too.
-  claim every pub method except [write, remove, replace_plane] { @keeps_files(old self) }
-  claim every pub method except [weave, unbundle, reweave, replace_plane] {
-    identical(@bundles, old @bundles)
+  claim every pub method except [write, remove, replace_plane, start_bundle] {
+    @keeps_files(old self)
   }
+  claim every pub method except [
+    weave,
+    unbundle,
+    reweave,
+    replace_plane,
+    start_bundle,
+    finish_bundle,
+  ] { identical(@bundles, old @bundles) }
 
 // A file's blocks are in ascending order, so that it can always be read in one forward pass.
 type File { size: Size, blocks: List<Address>, bundle: Text? = none }
