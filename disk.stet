@@ -153,6 +153,28 @@ pub fn Disk.write_blocks(edit self, addresses: [Address], bytes: [u8]) {
   }
 }
 
+// Adds bytes to a string of `size` bytes, but only as many as its last block has space for.
+pub fn Disk.fill_last_block(edit self, addresses: [Address], size: Size, bytes: [u8]) {
+  proved require @fits(addresses, size + bytes.size)
+
+  kept = size % @block_size
+  if kept == 0 or bytes.is_empty() { return }
+  address = addresses[size / @block_size]
+  var block = List.filled(kept, u8(0))
+  @read_block(address, edit block)
+  block.extend(bytes.first_items(@block_size - kept))
+  @write_block(address, block)
+}
+
+// Adds the rest of those bytes, which go in new blocks.
+pub fn Disk.write_new_blocks(edit self, addresses: [Address], size: Size, bytes: [u8]) {
+  proved require @fits(addresses, size + bytes.size)
+
+  first = size.ceil_div(@block_size)
+  if first == addresses.size { return }
+  @write_blocks(addresses[first..], bytes[first * @block_size - size..])
+}
+
 // Makes these moves as if all at once. It needs no free blocks: before it overwrites a block that
 // has yet to move, it picks that one up, and moves it next.
 pub fn Disk.move_blocks(edit self, moves: [Move]) {

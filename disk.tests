@@ -46,3 +46,23 @@ test "moves may form chains and cycles, and each costs one read and one write" (
   for index in 0..count { moved += Int(sources[index] != targets[index]) }
   expect disk.meter.blocks_read == moved and disk.meter.blocks_written == moved
 }
+
+test "bytes are added to a string of blocks, with one read at most" {
+  text = "the quick fox"
+  size = each(0..=text.size)
+  end = each(size..=text.size)
+  addresses = [1, 2, 4, 7].map(at => Address(at))
+  (old_count, count) = (size.ceil_div(4), end.ceil_div(4))
+  var disk = Disk.new(4, 8), out = List.filled(end, u8(0))
+  disk.write_blocks(addresses[..old_count], text[..size])
+
+  disk.reset_meter()
+  disk.fill_last_block(addresses[..count], size, text[size..end])
+  disk.write_new_blocks(addresses[..count], size, text[size..end])
+  rewritten = Int(size % 4 != 0 and size < end)
+  expect disk.meter.blocks_read == rewritten
+  expect disk.meter.blocks_written == rewritten + count - old_count
+
+  disk.read_blocks(addresses, 0, edit out)
+  expect out == text[..end].bytes
+}
