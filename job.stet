@@ -35,6 +35,13 @@ pub fn Demand.of(needs: [Size], file_size: Size) -> Demand? {
 
 pub fn Demand.file_size(self) -> Size { @offsets[@offsets.size - 1] }
 
+fn Demand.add_band(edit self, need: Size) {
+  proved require @file_size() + need <= Size.largest()
+  claim @offsets == old @offsets + [(old self).file_size() + need]
+
+  @offsets.push(@file_size() + need)
+}
+
 // Returns the band that uses the byte at `offset`.
 pub fn Demand.band_at(self, offset: Size) -> Size {
   require offset < @file_size()
@@ -74,4 +81,23 @@ pub fn Job.block_count(self) -> Size {
   }
 
   total
+}
+
+// Counts the blocks that the job would have with one more band.
+pub fn Job.block_count_with(self, needs: [Size]) -> Size {
+  proved require needs.size == @planes.size
+
+  var total: Size = 0
+  for plane, demand in @planes {
+    total += (demand.file_size() + needs[plane]).ceil_div(@block_size)
+  }
+
+  total
+}
+
+pub fn Job.add_band(edit self, needs: [Size]) {
+  proved require needs.size == @planes.size
+
+  for plane, edit demand in @planes { demand.add_band(needs[plane]) }
+  @band_count += 1
 }

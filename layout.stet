@@ -116,6 +116,21 @@ pub fn Layout.add_room(edit self, addresses: [Address]) {
   proof ignores_last_spares(@pattern, old @pattern.size)
 }
 
+// Counts the slots after the last filled one.
+pub fn Layout.empty_at_end(self) -> Size { @pattern.size - @filled_end }
+
+// Gives a plane the slot after the last filled one, or the next if it's to leave a spare one.
+// Returns its address.
+pub fn Layout.fill_next(edit self, plane: PlaneNumber, leaves_spare: Bool) -> Address {
+  require Int(leaves_spare) < @empty_at_end()
+
+  slot = @filled_end + Int(leaves_spare)
+  @pattern[slot] = plane
+  @room_start = max(@room_start, slot + 1)
+  @filled_end = slot + 1
+  @addresses[slot]
+}
+
 // Removes the slots from `start` on, which have to be empty, and returns their addresses.
 pub fn Layout.split_off(edit self, start: Size) -> List<Address> {
   require @filled_end <= start <= @pattern.size

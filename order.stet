@@ -35,6 +35,19 @@ pub fn fresh_order(job: Job) -> List<PlaneNumber> {
   order
 }
 
+// Returns the end of that order: the blocks that only the last band needs.
+pub fn last_band_order(job: Job) -> List<PlaneNumber> {
+  require job.band_count > 0
+
+  var order = List<PlaneNumber>()
+  for plane, demand in job.planes {
+    earlier = demand.offsets[job.band_count - 1].ceil_div(job.block_size)
+    order.grow_by(demand.file_size().ceil_div(job.block_size) - earlier, plane)
+  }
+
+  order
+}
+
 // Whether an order has each plane's blocks, and no others.
 pub spec fn has_every_block(job: Job, order: [PlaneNumber]) -> Bool {
   (every plane in order { plane < job.planes.size }) and every plane, demand in job.planes {

@@ -13,7 +13,7 @@ import ./disk { Disk, Move, are_separate, ascends, same_blocks_same_bytes }
 import ./job { Demand, Job, PlaneNumber }
 import ./layout { Layout, finds_slot, lists_blocks, order_of }
 import ./mend { has_other_blocks, mended }
-import ./order { blocks_in, counts_every_block, fresh_order, has_every_block }
+import ./order { blocks_in, counts_every_block, fresh_order, has_every_block, last_band_order }
 import ./press
 import ./space { Space }
 
@@ -28,6 +28,8 @@ pub type Refusal =
   | no_such_bundle(Text)
   | bundle_exists(Text)
   | no_planes
+  // Holds the name of the bundle.
+  | wrong_plane_count(Text)
   // Each of these holds the name of the file that's at fault.
   | file_exists(Text)
   | in_a_bundle(Text)
@@ -45,6 +47,7 @@ Refusal is Shown {
       :no_such_bundle(bundle) => "there's no bundle named {bundle}"
       :bundle_exists(bundle) => "there's already a bundle named {bundle}"
       :no_planes => "a bundle needs at least one plane"
+      :wrong_plane_count(bundle) => "the band doesn't have as many planes as {bundle}"
       :file_exists(file) => "there's already a file named {file}"
       :in_a_bundle(file) => "{file} is in a bundle"
       :not_in_a_bundle(file) => "{file} isn't in a bundle"
@@ -63,7 +66,7 @@ pub type Volume { disk: Disk, space: Space, files: Map<Text, File>, bundles: Map
   // No block is ever lost or given to two files.
   claim are_accounted_for(@space, @files, @bundles)
   // These cover any call that's added later, too.
-  claim every pub method except [write, remove, replace_plane, start_bundle] {
+  claim every pub method except [write, remove, replace_plane, start_bundle, add_band] {
     @keeps_files(old self)
   }
   claim every pub method except [
@@ -72,6 +75,7 @@ pub type Volume { disk: Disk, space: Space, files: Map<Text, File>, bundles: Map
     reweave,
     replace_plane,
     start_bundle,
+    add_band,
     finish_bundle,
   ] { identical(@bundles, old @bundles) }
 

@@ -52,6 +52,7 @@ test wording {
   :no_such_bundle("page")      => "there's no bundle named page"
   :bundle_exists("page")       => "there's already a bundle named page"
   :no_planes                   => "a bundle needs at least one plane"
+  :wrong_plane_count("page")   => "the band doesn't have as many planes as page"
   :file_exists("k")            => "there's already a file named k"
   :in_a_bundle("k")            => "k is in a bundle"
   :not_in_a_bundle("k")        => "k isn't in a bundle"

@@ -1,7 +1,15 @@
 // Takes jobs band by band. Most disks have 20 blocks of 4 bytes, as in the ticket's cases.
 
-import weave { Volume }
+import weave { Plane, Volume }
 import ./shop { picture, streamed }
+
+// Streams a bundle from a reset of the meter, and counts its seeks, which have to be forward.
+fn seeks_to_stream(edit volume: Volume, name: Str) -> Int {
+  volume.reset_meter()
+  volume.stream(name, _ => {})
+  expect volume.meter().backward_seeks == 0
+  volume.meter().seeks
+}
 
 test "a bundle starts with empty files and no bands" {
   var volume = Volume(4, 20)
@@ -48,4 +56,106 @@ test "a start that's refused gives the first of its reasons, and changes nothing
   expect volume.start_bundle("page", ["c"], Size.largest()) fails :disk_full(Size.largest() - 3)
   expect volume.finish_bundle("page") fails :no_such_bundle("page")
   expect volume == before
+}
+
+test "each band fills the planes' last blocks, and then takes the next ones" {
+  var volume = Volume(4, 20)
+  volume.start_bundle("page", ["c", "k"], spare_percent: 0)
+  expect volume.add_band("page", ["sky.sky.", ""]) == 0 and volume.buffer_sizes("page") == [8, 0]
+  expect volume.add_band("page", ["se", "Hello"]) == 0 and volume.buffer_sizes("page") == [8, 5]
+  expect volume.add_band("page", ["a.sun.", "!"]) == 0 and volume.buffer_sizes("page") == [8, 6]
+
+  expect volume.read("c") == "sky.sky.sea.sun.".bytes and volume.addresses_of("c") == [0, 1, 2, 5]
+  expect volume.read("k") == "Hello!".bytes and volume.addresses_of("k") == [3, 4]
+  expect streamed(edit volume, "page") == ["sky.sky.|se|a.sun.", "|Hello|!"]
+  expect seeks_to_stream(edit volume, "page") == 0
+}
+
+test "bands leave spare blocks in the room, and finishing frees the rest" {
+  var volume = Volume(4, 20)
+  volume.start_bundle("page", ["c"], room: 10, spare_percent: 50)
+  for _ in 0..5 { volume.add_band("page", ["1234"]) }
+  expect volume.addresses_of("c") == [0, 1, 3, 4, 6] and volume.free_blocks() == 10
+  expect volume.finish_bundle("page") == 3 and volume.free_blocks() == 13
+  expect volume.finish_bundle("page") == 0
+
+  expect volume.add_band("page", ["12345678"]) == 0
+  expect picture(volume) == "cc.cc.cc.c"
+}
+
+test "unless the caller says otherwise, a spare block lies after every twenty" {
+  var volume = Volume(1, 100)
+  volume.start_bundle("page", ["c"])
+  volume.add_band("page", ["c".repeat(20)])
+  expect volume.free_blocks() == 80
+  volume.add_band("page", ["c".repeat(21)])
+  expect picture(volume) == "{"c".repeat(20)}.{"c".repeat(20)}.c"
+}
+
+test "two jobs that are taken by turns each fill their own room first" {
+  var volume = Volume(4, 20)
+  volume.start_bundle("a", ["c"], room: 3, spare_percent: 0)
+  volume.start_bundle("b", ["m"], room: 3, spare_percent: 0)
+  for _ in 0..4 {
+    expect volume.add_band("a", ["1234"]) == 0 and volume.add_band("b", ["5678"]) == 0
+  }
+
+  expect volume.addresses_of("c") == [0, 1, 2, 6] and volume.addresses_of("m") == [3, 4, 5, 7]
+  expect seeks_to_stream(edit volume, each("a", "b")) == 1
+}
+
+test "a bundle that was woven whole takes a band too, past another file" {
+  var volume = Volume(4, 20)
+  volume.write("c", "abcdef")
+  volume.write("k", "wxyz")
+  planes = [Plane { file: "c", needs: [4, 2] }, Plane { file: "k", needs: [0, 4] }]
+  volume.weave("page", planes, spare_percent: 0)
+  volume.write("x", "1234")
+
+  expect volume.add_band("page", ["ghi", "!"]) == 0
+  expect volume.read("c") == "abcdefghi".bytes and volume.addresses_of("c") == [0, 1, 4]
+  expect volume.read("k") == "wxyz!".bytes and volume.addresses_of("k") == [2, 5]
+  expect volume.read("x") == "1234".bytes and volume.addresses_of("x") == [3]
+  expect volume.buffer_sizes("page") == [4, 4]
+}
+
+test "a band leaves out as many spare blocks as save a move" {
+  var volume = Volume(1, 6)
+  volume.start_bundle("page", ["c"], spare_percent: 100)
+  expect volume.add_band("page", ["1"]) == 0 and volume.add_band("page", ["234"]) == 0
+  expect picture(volume) == "c.c.cc"
+}
+
+test "free blocks between the pieces of a room save a move too" {
+  var volume = Volume(1, 9)
+  for file in ["a", "b", "x", "d"] {
+    volume.write(file, if file == "x" { "123" } else { "12" })
+  }
+
+  for file in ["b", "d"] { volume.remove(file) }
+  volume.start_bundle("page", ["c"], room: 4, spare_percent: 0)
+  volume.add_band("page", ["1"])
+  for file in ["a", "x"] { volume.remove(file) }
+
+  expect volume.add_band("page", ["2345"]) == 0
+  expect picture(volume) == "..ccccc" and volume.free_blocks() == 4
+}
+
+test "a band that's refused changes nothing, and one that only fits behind moves the bundle" {
+  var volume = Volume(4, 6)
+  volume.write("x", "123456789abc")
+  volume.start_bundle("page", ["c"], spare_percent: 0)
+  volume.add_band("page", ["sky.sea.sun."])
+  expect volume.addresses_of("c") == [3, 4, 5]
+  before = volume
+
+  expect volume.add_band("other", ["!", "!"]) fails :no_such_bundle("other")
+  expect volume.add_band("page", ["!", "!"]) fails :wrong_plane_count("page")
+  expect volume.add_band("page", []) fails :wrong_plane_count("page")
+  expect volume.add_band("page", ["!"]) fails :disk_full(1)
+  expect volume == before and volume.meter() == before.meter()
+
+  volume.remove("x")
+  expect volume.add_band("page", ["!"]) == 3
+  expect volume.read("c") == "sky.sea.sun.!".bytes and volume.addresses_of("c") == [0, 1, 2, 3]
 }
