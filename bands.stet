@@ -48,7 +48,7 @@ pub fn Volume.add_band(edit self, name: Str, band: [[u8]]) -> ignorable Size fai
   if order.size <= bundle.layout.empty_at_end() {
     bundle.append_blocks(edit @files, order)
   } else {
-    bundle.lay_out_afresh(edit @space)
+    bundle.lay_out_to_grow(edit @space)
     moved = bundle.move_files(edit @disk, edit @files)
   }
 
@@ -114,6 +114,14 @@ fn Bundle.append_blocks(edit self, edit files: Map<Text, File>, order: [PlaneNum
     address = @layout.fill_next(plane, is_spare_due and order.size - done < @layout.empty_at_end())
     files[@files[plane]].blocks.push(address)
   }
+}
+
+// Lays a bundle out afresh, where it can double or else fill the disk before it has to move again.
+// The blocks for that are left free, since nobody asked for them to be set aside.
+fn Bundle.lay_out_to_grow(edit self, edit space: Space) {
+  total = @job.block_count()
+  @lay_out_afresh(edit space, min(total, space.free_count + @layout.addresses.size - total))
+  space.release(@layout.split_off(@layout.room_start))
 }
 
 // Counts the spare blocks that lie between a bundle's first blocks, if they came band by band.

@@ -212,14 +212,23 @@ fn set_bundle(edit files: Map<Text, File>, names: [Text], bundle: Text?) {
   }
 }
 
-fn fresh_layout(edit space: Space, job: Job, spare_percent: SparePercent) -> Layout {
-  proved require job.total_blocks() <= space.free_count
+// On a crowded disk, the layout gets fewer spare slots, but all of its room.
+fn fresh_layout(
+  edit space: Space,
+  job: Job,
+  spare_percent: SparePercent,
+  room: Size = 0,
+) -> Layout {
+  proved require job.total_blocks() + room <= space.free_count
   claim space.has_taken(old space, result.addresses) and is_fresh(result, job)
 
   order = fresh_order(job)
   proof counts_every_block(job, order)
   proof buffers.first_need_is_best(job, order)
-  fresh = Layout.spread(order, space.allocate(order.size, with_spares(order.size, spare_percent)))
+  var addresses = space.allocate(order.size + room, with_spares(order.size, spare_percent) + room)
+  last = addresses.split_off(addresses.size - room)
+  var fresh = Layout.spread(order, addresses)
+  fresh.add_room(last)
   proof layout.keeps_first_need(fresh, job)
   fresh
 }

@@ -86,13 +86,14 @@ fn Bundle.mend(edit self, edit space: Space, changed: PlaneNumber, headroom: Siz
   }
 }
 
-fn Bundle.lay_out_afresh(edit self, edit space: Space) {
+fn Bundle.lay_out_afresh(edit self, edit space: Space, room: Size = 0) {
   proved require @can_be_laid_out(space)
+  proved require @job.total_blocks() + room <= space.free_count + @layout.addresses.size
   claim has_traded(old space, space, old @layout.addresses, @layout.addresses)
   claim is_fresh(@layout, @job)
 
   space.release(@layout.addresses)
-  @layout = fresh_layout(edit space, @job, @spare_percent)
+  @layout = fresh_layout(edit space, @job, @spare_percent, room)
 }
 
 // Extends the bundle over the free blocks just after it, until it has its share of spare ones.
