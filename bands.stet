@@ -100,8 +100,7 @@ fn Bundle.reach_further(edit self, edit space: Space, count: Size) {
 // Takes the nearest free blocks beyond a layout, until it ends with `wanted` empty slots.
 fn extend_room(edit layout: Layout, edit space: Space, wanted: Size) {
   if wanted <= layout.empty_at_end() { return }
-  start = if layout.addresses.last() is some(last) { last + 1 } else { 0 }
-  layout.add_room(space.allocate_from(start, wanted - layout.empty_at_end()))
+  layout.add_room(space.allocate_from(layout.next_address(), wanted - layout.empty_at_end()))
 }
 
 // Puts the job's last blocks after the filled ones. It leaves out a spare block if the rest

@@ -116,6 +116,11 @@ pub fn Layout.add_room(edit self, addresses: [Address]) {
   proof ignores_last_spares(@pattern, old @pattern.size)
 }
 
+// Returns the address after the last slot, or the disk's start if there are no slots.
+pub fn Layout.next_address(self) -> Address {
+  if @addresses.last() is some(last) { last + 1 } else { 0 }
+}
+
 // Counts the slots after the last filled one.
 pub fn Layout.empty_at_end(self) -> Size { @pattern.size - @filled_end }
 

@@ -5,8 +5,8 @@ part of weave
 // Gives a file in a bundle new bytes and new needs, and returns how many blocks of the other planes
 // had to move. They give way as the new plane runs out of room, so that no buffer ends up over
 // `headroom` blocks larger than in a fresh weave. A bundle that outgrows its spare blocks, and the
-// free ones just after it, is woven afresh. The buffer sizes may change either way, so ask for them
-// again.
+// free ones just after it, is woven afresh. It draws on the bundle's room as on those free blocks,
+// and leaves the rest. The buffer sizes may change either way, so ask for them again.
 pub fn Volume.replace_plane(
   edit self,
   plane: Plane,
@@ -50,7 +50,8 @@ pub fn Volume.replace_plane(
 }
 
 // Weaves a bundle afresh, and returns how many blocks moved. That undoes the drift of any
-// replacements, spreads the spare blocks evenly again, and frees those that a shrunken plane left.
+// replacements, spreads the spare blocks evenly again, and frees the room and the blocks that a
+// shrunken plane left.
 pub fn Volume.reweave(edit self, name: Str) -> ignorable Size fails Refusal {
   claim succeeds == (old @bundles).has(name)
   claim if fails { identical(self, old self) }
@@ -77,13 +78,26 @@ fn Bundle.mend(edit self, edit space: Space, changed: PlaneNumber, headroom: Siz
   claim has_every_block(@job, order_of(@layout.pattern))
   claim is_within_headroom(@job, order_of(@layout.pattern), headroom)
 
-  @top_up_spares(edit space)
+  // The room counts as free blocks here, or the plane would drift into it.
+  slot_count = @layout.addresses.size
+  room = @layout.split_off(@layout.room_start)
+  space.release(room)
+  @top_up_spares(edit space, room.first())
   if @job.block_count() <= @layout.pattern.size {
     proof fit_on_disk(@layout.addresses, space)
     @layout.set_pattern(mended(@job, @layout.pattern, changed, headroom))
+    take_back_room(edit @layout, edit space, room)
   } else {
-    @lay_out_afresh(edit space)
+    room_left = max(slot_count - with_spares(@job.block_count(), @spare_percent), 0)
+    @lay_out_afresh(edit space, room_left)
   }
+}
+
+// Sets aside the part of a freed room that the layout hasn't grown over.
+fn take_back_room(edit layout: Layout, edit space: Space, room: [Address]) {
+  rest = room[room.partition_point(address => address < layout.next_address())..]
+  space.occupy(rest)
+  layout.add_room(rest)
 }
 
 fn Bundle.lay_out_afresh(edit self, edit space: Space, room: Size = 0) {
@@ -96,13 +110,19 @@ fn Bundle.lay_out_afresh(edit self, edit space: Space, room: Size = 0) {
   @layout = fresh_layout(edit space, @job, @spare_percent, room)
 }
 
-// Extends the bundle over the free blocks just after it, until it has its share of spare ones.
-fn Bundle.top_up_spares(edit self, edit space: Space) {
+// Extends the bundle over the free blocks just after it, until it has its share of spare ones. A
+// bundle with no slots begins where its room did.
+fn Bundle.top_up_spares(edit self, edit space: Space, room_address: Address?) {
   proved require @can_be_laid_out(space), @job.total_blocks() <= 2 * Size.max_items()
   claim has_traded(old space, space, old @layout.addresses, @layout.addresses)
   claim @can_be_laid_out(space) and order_of(@layout.pattern) == order_of(old @layout.pattern)
 
-  last = @layout.addresses.last() else return
+  start = if @layout.addresses.is_empty() {
+    room_address else return
+  } else {
+    @layout.next_address()
+  }
+
   wanted = with_spares(@job.block_count(), @spare_percent) - @layout.addresses.size
-  if wanted > 0 { @layout.add_room(space.allocate_at(last + 1, wanted)) }
+  if wanted > 0 { @layout.add_room(space.allocate_at(start, wanted)) }
 }

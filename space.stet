@@ -130,7 +130,7 @@ pub fn Space.release(edit self, addresses: [Address]) {
   @free_count += addresses.size
 }
 
-fn Space.occupy(edit self, addresses: [Address]) {
+pub fn Space.occupy(edit self, addresses: [Address]) {
   proved require ascends(addresses), every address in addresses { @is_free(address) }
   claim @has_taken(old self, addresses)
 

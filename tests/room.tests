@@ -1,0 +1,70 @@
+// Replaces planes between the bands of a job that has room set aside.
+
+import random
+import weave { Plane, Volume }
+import ./shop { picture, replace_with, streamed }
+
+test "a replacement with the same needs leaves the room for the bands to come" {
+  var volume = Volume(4, 20)
+  volume.start_bundle("page", ["c", "k"], room: 8, spare_percent: 0)
+  volume.write("x", "1234")
+  expect volume.addresses_of("x") == [8]
+  for _ in 0..2 { volume.add_band("page", ["cyan", "dark"]) }
+
+  expect replace_with(edit volume, "kohl|soot") == 0 and volume.free_blocks() == 11
+  for _ in 0..2 { volume.add_band("page", ["cyan", "dark"]) }
+  expect volume.addresses_of("c") == [0, 2, 4, 6] and volume.addresses_of("k") == [1, 3, 5, 7]
+  volume.reset_meter()
+  expect streamed(edit volume, "page") == ["cyan|cyan|cyan|cyan", "kohl|soot|dark|dark"]
+  expect volume.meter().seeks == 0
+}
+
+test "a blank page that's given ink begins in its room" {
+  var volume = Volume(1, 20)
+  volume.write("x", "12345")
+  volume.start_bundle("page", ["k"], room: 6, spare_percent: 0)
+  volume.add_band("page", [""])
+  volume.remove("x")
+
+  expect replace_with(edit volume, "kAB") == 0
+  expect picture(volume) == ".....kkk" and volume.finish_bundle("page") == 3
+}
+
+test "a bundle that outgrows the first piece of its room is woven afresh, and keeps the rest" {
+  var volume = Volume(1, 12)
+  for file in ["a", "x", "b", "y"] { volume.write(file, "123") }
+  for file in ["a", "b"] { volume.remove(file) }
+  volume.start_bundle("page", ["c", "k"], room: 6, spare_percent: 0)
+  volume.add_band("page", ["c", "k"])
+  volume.remove("y")
+
+  expect replace_with(edit volume, "kAB") == 1
+  expect picture(volume) == "...xxxckkk" and volume.finish_bundle("page") == 2
+}
+
+test "a replacement draws on the room just as it would on free blocks" (seed: u32) {
+  var rng = random.new(seed), roomy = Volume(4, 200), bare = Volume(4, 200)
+  spare_percent = [0, 5, 50][rng.below(3)]
+  room = rng.below(60)
+  roomy.start_bundle("page", ["c", "k"], room, spare_percent)
+  bare.start_bundle("page", ["c", "k"], 0, spare_percent)
+
+  // A bundle with no blocks at all has no free blocks just after it to compare with.
+  roomy.add_band("page", ["c", ""])
+  bare.add_band("page", ["c", ""])
+  var band_count = 1
+  for _ in 0..10 {
+    if rng.below(3) > 0 {
+      (c, k) = ("c".repeat(rng.below(10)), "k".repeat(rng.below(10)))
+      expect roomy.add_band("page", [c, k]) == bare.add_band("page", [c, k])
+      band_count += 1
+    } else {
+      plane = Plane { file: "k", needs: List.filled_by(band_count, _ => Size(rng.below(10))) }
+      (ink, headroom) = ("K".repeat(plane.needs.sum()), rng.below(5))
+      expect roomy.replace_plane(plane, ink, headroom) == bare.replace_plane(plane, ink, headroom)
+    }
+
+    expect picture(roomy) == picture(bare)
+    expect roomy.free_blocks() == min(bare.free_blocks(), 200 - room)
+  }
+}
