@@ -155,6 +155,7 @@ pub fn Disk.write_blocks(edit self, addresses: [Address], bytes: [u8]) {
 
 // Adds bytes to a string of `size` bytes, but only as many as its last block has space for.
 pub fn Disk.fill_last_block(edit self, addresses: [Address], size: Size, bytes: [u8]) {
+  require addresses.size == (size + bytes.size).ceil_div(@block_size)
   proved require @fits(addresses, size + bytes.size)
 
   kept = size % @block_size
@@ -168,6 +169,7 @@ pub fn Disk.fill_last_block(edit self, addresses: [Address], size: Size, bytes: 
 
 // Adds the rest of those bytes, which go in new blocks.
 pub fn Disk.write_new_blocks(edit self, addresses: [Address], size: Size, bytes: [u8]) {
+  require addresses.size == (size + bytes.size).ceil_div(@block_size)
   proved require @fits(addresses, size + bytes.size)
 
   first = size.ceil_div(@block_size)

@@ -54,7 +54,7 @@ test "bytes are added to a string of blocks, with one read at most" {
   addresses = [1, 2, 4, 7].map(at => Address(at))
   (old_count, count) = (size.ceil_div(4), end.ceil_div(4))
   var disk = Disk.new(4, 8), out = List.filled(end, u8(0))
-  disk.write_blocks(addresses[..old_count], text[..size])
+  disk.write_new_blocks(addresses[..old_count], 0, text[..size])
 
   disk.reset_meter()
   disk.fill_last_block(addresses[..count], size, text[size..end])
