@@ -212,20 +212,23 @@ fn set_bundle(edit files: Map<Text, File>, names: [Text], bundle: Text?) {
   }
 }
 
-// On a crowded disk, the layout gets fewer spare slots, but all of its room.
+// On a crowded disk, the layout gets fewer spare slots, but all of its room, and never fewer than
+// `least_slots` in all.
 fn fresh_layout(
   edit space: Space,
   job: Job,
   spare_percent: SparePercent,
   room: Size = 0,
+  least_slots: Size = 0,
 ) -> Layout {
-  proved require job.total_blocks() + room <= space.free_count
+  proved require job.total_blocks() + room <= space.free_count, least_slots <= space.free_count
   claim space.has_taken(old space, result.addresses) and is_fresh(result, job)
 
   order = fresh_order(job)
   proof counts_every_block(job, order)
   proof buffers.first_need_is_best(job, order)
-  var addresses = space.allocate(order.size + room, with_spares(order.size, spare_percent) + room)
+  most = with_spares(order.size, spare_percent) + room
+  var addresses = space.allocate(max(order.size + room, least_slots), most)
   last = addresses.split_off(addresses.size - room)
   var fresh = Layout.spread(order, addresses)
   fresh.add_room(last)

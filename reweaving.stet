@@ -89,7 +89,7 @@ fn Bundle.mend(edit self, edit space: Space, changed: PlaneNumber, headroom: Siz
     take_back_room(edit @layout, edit space, room)
   } else {
     room_left = max(slot_count - with_spares(@job.block_count(), @spare_percent), 0)
-    @lay_out_afresh(edit space, room_left)
+    @lay_out_afresh(edit space, room_left, least_slots: slot_count)
   }
 }
 
@@ -100,14 +100,14 @@ fn take_back_room(edit layout: Layout, edit space: Space, room: [Address]) {
   layout.add_room(rest)
 }
 
-fn Bundle.lay_out_afresh(edit self, edit space: Space, room: Size = 0) {
+fn Bundle.lay_out_afresh(edit self, edit space: Space, room: Size = 0, least_slots: Size = 0) {
   proved require @can_be_laid_out(space)
   proved require @job.total_blocks() + room <= space.free_count + @layout.addresses.size
   claim has_traded(old space, space, old @layout.addresses, @layout.addresses)
   claim is_fresh(@layout, @job)
 
   space.release(@layout.addresses)
-  @layout = fresh_layout(edit space, @job, @spare_percent, room)
+  @layout = fresh_layout(edit space, @job, @spare_percent, room, least_slots)
 }
 
 // Extends the bundle over the free blocks just after it, until it has its share of spare ones. A

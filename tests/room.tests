@@ -68,3 +68,16 @@ test "a replacement draws on the room just as it would on free blocks" (seed: u3
     expect roomy.free_blocks() == min(bare.free_blocks(), 200 - room)
   }
 }
+
+test "on a crowded disk, a bundle that's woven afresh loses none of its room" {
+  var volume = Volume(1, 9)
+  for (file, text) in [("a", "12"), ("x", "12"), ("b", "123"), ("y", "1")] {
+    volume.write(file, text)
+  }
+
+  for file in ["a", "b"] { volume.remove(file) }
+  volume.start_bundle("page", ["k"], room: 6, spare_percent: 100)
+  volume.add_band("page", ["k"])
+
+  expect replace_with(edit volume, "kAB") == 0 and volume.free_blocks() == 0
+}
