@@ -1,6 +1,7 @@
 // Takes jobs band by band. Most disks have 20 blocks of 4 bytes, as in the ticket's cases.
 
 import weave { Plane, Volume }
+import ../samples { SmallBand, SmallBlockSize, needs_of }
 import ./shop { picture, streamed }
 
 // Streams a bundle from a reset of the meter, and counts its seeks, which have to be forward.
@@ -158,4 +159,31 @@ test "a band that's refused changes nothing, and one that only fits behind moves
   volume.remove("x")
   expect volume.add_band("page", ["!"]) == 3
   expect volume.read("c") == "sky.sea.sun.!".bytes and volume.addresses_of("c") == [0, 1, 2, 3]
+}
+
+test "after every band, a job is as if it had been written whole and woven" (
+  block_size: SmallBlockSize,
+  bands: List<SmallBand>,
+  room: u8,
+) {
+  files: List<Text> = ["c", "m", "k"]
+  block_count = 256 + 36 * bands.size
+  var taken = Volume(block_size, block_count), inks = List.filled(3, List<u8>())
+  taken.start_bundle("page", files, room, spare_percent: each(0, 30))
+  for number, needs in bands.first_items(30) {
+    band = List.filled_by(3, plane => List.filled_by(needs[plane], at => u8.wrap(7 * number + at)))
+    expect taken.add_band("page", band.map(bytes => bytes[..])) == 0
+
+    var whole = Volume(block_size, block_count)
+    for plane, file in files {
+      inks[plane].extend(band[plane])
+      whole.write(file, inks[plane])
+      expect taken.read(file) == inks[plane]
+    }
+
+    so_far = needs_of(bands[..number + 1])
+    whole.weave("page", List.filled_by(3, at => Plane { file: files[at], needs: so_far[at] }))
+    expect picture(taken).replace(".", "") == picture(whole).replace(".", "")
+    expect taken.buffer_sizes("page") == whole.buffer_sizes("page")
+  }
 }

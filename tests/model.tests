@@ -3,7 +3,7 @@
 // there's no such reason, and to give one of them if there is.
 
 import random
-import weave { Plane, Refusal, Volume }
+import weave { Address, Plane, Refusal, Volume }
 import ../samples { are_smallest, band_of_byte }
 
 const file_names: List<Text> = ["c", "m", "y", "k", ""]
@@ -13,8 +13,9 @@ const bundle_names: List<Text> = ["page", "k"]
 
 data ModelFile { bytes: List<u8>, needs: List<Size>, bundle: Text? }
 
-// `slots` counts the blocks of its files, and its spare ones.
-data ModelBundle { files: List<Text>, spare_percent: Int, slots: Int }
+// `slots` counts the blocks of its files, and its empty ones. `headroom` is that of the last
+// replacement, if there has been one since the bundle was woven.
+data ModelBundle { files: List<Text>, spare_percent: Int, slots: Int, headroom: Int? = none }
 
 type Shop {
   volume: Volume,
@@ -46,8 +47,10 @@ test "the rules hold after any calls" (seed: u32) {
     rng,
   }
 
+  // Half the runs weave only whole files, whose planes then mostly agree on their bands.
+  takes_bands = shop.rng.below(2) == 0
   for _ in 0..60 {
-    shop.take_step()
+    if takes_bands and shop.rng.below(2) == 0 { shop.take_band_step() } else { shop.take_step() }
     shop.check_files()
     for name in shop.bundles.keys() { shop.check_bundle(name) }
   }
@@ -67,6 +70,15 @@ fn Shop.take_step(edit self) {
     7 => @unbundle(bundle)
     8 => @reweave(bundle)
     else => @replace(name)
+  }
+}
+
+fn Shop.take_band_step(edit self) {
+  bundle = bundle_names[@rng.below(bundle_names.size)]
+  match @rng.below(8) {
+    0..=1 => @start(bundle)
+    2 => @finish(bundle)
+    else => @add_band(bundle)
   }
 }
 
@@ -96,13 +108,15 @@ fn Shop.random_bytes(edit self, size: Int) -> List<u8> {
   List.filled_by(size, _ => u8(@rng.below(256)))
 }
 
+fn Shop.random_need(edit self) -> Size {
+  if @rng.below(4) == 0 { 0 } else { @rng.below(@large_need + 1) }
+}
+
 // Now and then, a file has one band more than the others.
 fn Shop.random_file(edit self, name: Str) -> ModelFile {
-  band_count = @band_count + Int(@rng.below(12) == 0)
-  needs = List.filled_by(band_count, _ => {
-    Size(if @rng.below(4) == 0 { 0 } else { @rng.below(@large_need + 1) })
-  })
-
+  is_in_a_bundle = @files.get(name)?.bundle is not none
+  band_count = if is_in_a_bundle { @files[name].needs.size } else { @band_count }
+  needs = List.filled_by(band_count + Int(@rng.below(12) == 0), _ => @random_need())
   ModelFile { bytes: @random_bytes(needs.sum()), needs, bundle: @files.get(name)?.bundle }
 }
 
@@ -219,6 +233,7 @@ fn Shop.replace(edit self, name: Str) {
   if not is_done { return }
   @files[name] = file
   bundle = file.bundle else panic("only a file in a bundle can be replaced")
+  @bundles[bundle].headroom = headroom
   expect moved == @moved_since(before, @bundles[bundle].files.filter(other => other != name))
   expect moved == @moved_since(before, @files.keys().filter(other => other != name))
   expect @volume.meter().blocks_read == moved
@@ -234,6 +249,110 @@ fn Shop.replace(edit self, name: Str) {
   for number, size in @volume.buffer_sizes(bundle) {
     expect size <= fresh.buffer_sizes(bundle)[number] + headroom * @block_size
   }
+}
+
+fn Shop.start(edit self, name: Str) {
+  var files = file_names.filter(file => not @files.has(file))
+  if @rng.below(6) == 0 { files.push(file_names[@rng.below(file_names.size)]) }
+  @rng.shuffle(edit files)
+  files.truncate(1 + @rng.below(3))
+  room = @rng.below(2) * @rng.below(@free_blocks() + 3)
+  spare_percent = [0, 5, 20, 40, 100][@rng.below(5)]
+
+  // These reasons have an order, so each counts only if there's none before it.
+  var reasons = List<Refusal>()
+  if @bundles.has(name) {
+    reasons.push(:bundle_exists(name))
+  } else if files.is_empty() {
+    reasons.push(:no_planes)
+  } else {
+    for file in files {
+      if @files.has(file) { reasons.push(:file_exists(file)) }
+      if files.count(each => each == file) > 1 { reasons.push(:listed_twice(file)) }
+    }
+  }
+
+  missing = room - @free_blocks()
+  if reasons.is_empty() and missing > 0 { reasons.push(:disk_full(missing)) }
+  is_done =
+    @attempt(reasons, (edit volume) => volume.start_bundle(name, files, room, spare_percent))
+  if not is_done { return }
+  for file in files {
+    @files[file] = ModelFile { bytes: [], needs: [], bundle: name }
+  }
+
+  @bundles[name] = ModelBundle { files, spare_percent, slots: room }
+}
+
+fn Shop.finish(edit self, name: Str) {
+  before = @volume
+  var freed = 0
+  is_done = @attempt(@unless_bundle(name), (edit volume) => { freed = volume.finish_bundle(name) })
+  if not is_done { return }
+  @bundles[name].slots -= freed
+  expect @moved_since(before, @files.keys()) == 0 and @volume.meter() == before.meter()
+  expect freed == @free_addresses(@volume).count(at => not @free_addresses(before).has(at))
+  expect @free_addresses(@volume).filter(at => at >= @filled_end(name)) == @further_along(name)
+}
+
+fn Shop.add_band(edit self, name: Str) {
+  plane_count = (@bundles.get(name)?.files.size else 1) + Int(@rng.below(20) == 0)
+  band = List.filled_by(plane_count, _ => @random_bytes(@random_need()))
+  var reasons = @unless_bundle(name), files = List<Text>(), further = List<Address>()
+  var new_blocks = 0, rewritten = 0
+  if @bundles.get(name) is some(bundle) and bundle.files.size != plane_count {
+    reasons.push(:wrong_plane_count(name))
+  } else if @bundles.has(name) {
+    (files, further) = (@bundles[name].files, @further_along(name))
+    for plane, file in files {
+      bytes = @files[file].bytes
+      new_blocks += @blocks_for(bytes + band[plane]) - @blocks_for(bytes)
+      rewritten += Int(bytes.size % @block_size != 0 and not band[plane].is_empty())
+    }
+
+    missing = @blocks_of(files) + new_blocks - @bundles[name].slots - @free_blocks()
+    if missing > 0 { reasons.push(:disk_full(missing)) }
+  }
+
+  @volume.reset_meter()
+  before = @volume
+  var moved = 0
+  is_done = @attempt(reasons, (edit volume) => {
+    moved = volume.add_band(name, band.map(bytes => bytes[..]))
+  })
+
+  if not is_done { return }
+  for plane, file in files {
+    @files[file].bytes.extend(band[plane])
+    @files[file].needs.push(band[plane].size)
+  }
+
+  expect moved == @moved_since(before, files) and moved == @moved_since(before, @files.keys())
+  expect @volume.meter().blocks_read == moved + rewritten
+  expect @volume.meter().blocks_written == moved + rewritten + new_blocks
+  if new_blocks > further.size { return @check_fresh(name) }
+
+  @count_slots(name)
+  added = @blocks_on_disk(name).last_items(new_blocks)
+  expect moved == 0 and added.all(block => further.has(block.address))
+  expect added.all(block => block.first_need == @files[files[0]].needs.size - 1)
+  expect added.is_sorted_by(block => block.plane)
+}
+
+// Finds a volume's free blocks by filling them all in a copy.
+fn Shop.free_addresses(self, volume: Volume) -> List<Address> {
+  var filled = copy volume
+  filled.write("filler", List.filled(volume.free_blocks() * @block_size, u8(0)))
+  filled.addresses_of("filler")
+}
+
+fn Shop.filled_end(self, name: Str) -> Int { (@blocks_on_disk(name).last()?.address else -1) + 1 }
+
+// Returns the blocks after a bundle's last filled one that are free, or its own.
+fn Shop.further_along(self, name: Str) -> List<Address> {
+  var ended = copy @volume
+  ended.unbundle(name)
+  @free_addresses(ended).filter(at => at >= @filled_end(name))
 }
 
 // Counts the blocks of these files that aren't where they were.
@@ -284,6 +403,17 @@ fn Shop.check_bundle(edit self, name: Str) {
   order = @blocks_on_disk(name).map(block => block.plane)
   expect are_smallest(@block_size, needs, order, @volume.buffer_sizes(name))
 
+  if @bundles[name].headroom is some(headroom) {
+    // A band may since have filled a last block that the replacement left early.
+    var fresh = copy @volume
+    fresh.reweave(name)
+    for number, size in @volume.buffer_sizes(name) {
+      expect size < fresh.buffer_sizes(name)[number] + (headroom + 1) * @block_size
+    }
+  } else {
+    expect @blocks_on_disk(name).is_sorted_by(block => (block.first_need, block.plane))
+  }
+
   var printed = List.filled(files.size, List<u8>()), band_count = 0
   @volume.reset_meter()
   @volume.stream(name, band => {
@@ -301,6 +431,7 @@ fn Shop.check_bundle(edit self, name: Str) {
 
 fn Shop.check_fresh(edit self, name: Str) {
   expect @blocks_on_disk(name).is_sorted_by(block => (block.first_need, block.plane))
+  @bundles[name].headroom = none
   @count_slots(name)
   expect @bundles[name].slots <= @share_of_slots(name)
 }
