@@ -58,6 +58,7 @@ pub fn Job.empty(block_size: BlockSize, plane_count: Size) -> Job {
   claim result.block_size == block_size and result.planes.size == plane_count
   claim result.band_count == 0
 
+  // allow(slow-guard): It looks at each plane once.
   Job { block_size, band_count: 0, planes: List.filled(plane_count, Demand { offsets: [0] }) }
 }
 

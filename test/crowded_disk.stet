@@ -28,6 +28,9 @@ type Call =
   | reweave
   | unbundle
   | remove
+  | start_bundle
+  | add_band
+  | finish_bundle
 
 fn main() -> u8 {
   var slow_calls = 0
@@ -102,6 +105,9 @@ fn make_call(edit volume: Volume, call: Call, page: Int) {
     :reweave => volume.reweave(bundle)
     :unbundle => volume.unbundle(bundle)
     :remove => volume.remove("note {page}")
+    :start_bundle => volume.start_bundle(bundle, ["m{page}", "y{page}"], room: 10)
+    :add_band => volume.add_band(bundle, [ink(10), ink(10)])
+    :finish_bundle => volume.finish_bundle(bundle)
   }
 }
 

@@ -42,6 +42,28 @@ fn run(block_size: Int, band_count: Int) {
 
   timed("reweave", () => volume.reweave("job"))
   check(edit volume, planes, inks)
+
+  // The same job is taken again, band by band.
+  volume.unbundle("job")
+  for plane in planes { volume.remove(plane.file) }
+  timed("bands", () => take_by_bands(edit volume, planes, inks))
+  check(edit volume, planes, inks)
+}
+
+fn take_by_bands(edit volume: Volume, planes: [Plane], inks: [List<u8>]) {
+  volume.start_bundle("job", planes.map(plane => plane.file))
+  var offsets = List.filled(planes.size, 0)
+  for number in 0..planes[0].needs.size {
+    var band = List<[u8]>()
+    for plane, edit offset in offsets {
+      band.push(inks[plane][offset..offset + planes[plane].needs[number]])
+      offset += planes[plane].needs[number]
+    }
+
+    volume.add_band("job", band)
+  }
+
+  volume.finish_bundle("job")
 }
 
 fn timed<E>(name: Str, work: fn() fails E) fails E {
