@@ -57,6 +57,25 @@ pub spec fn Disk.fits(self, addresses: [Address], size: Int) -> Bool {
     and every address in addresses { address < @block_count }
 }
 
+// Whether, as far as `end`, these blocks have the `size` bytes of `before`, and then `bytes`.
+pub spec fn Disk.has_added(
+  self,
+  before: Disk,
+  addresses: [Address],
+  size: Int,
+  bytes: [u8],
+  end: Int,
+) -> Bool {
+  every at in 0..min(end, size + bytes.size) {
+    @byte_at(addresses, at)
+      == if at < size { before.byte_at(addresses, at) } else { bytes[at - size] }
+  }
+}
+
+pub spec fn Disk.keeps_other_blocks(self, before: Disk, changed: [Address]) -> Bool {
+  every other in 0..@block_count { changed.has(other) or @block(other) == before.block(other) }
+}
+
 // Whether the head has gone from where it was in `before` over this block, and no others.
 pub spec fn Disk.has_visited(self, before: Disk, address: Address) -> Bool {
   @head == address + 1
@@ -157,6 +176,8 @@ pub fn Disk.write_blocks(edit self, addresses: [Address], bytes: [u8]) {
 pub fn Disk.fill_last_block(edit self, addresses: [Address], size: Size, bytes: [u8]) {
   require addresses.size == (size + bytes.size).ceil_div(@block_size)
   proved require @fits(addresses, size + bytes.size)
+  claim @has_added(old self, addresses, size, bytes, size.ceil_div(@block_size) * @block_size)
+  claim @keeps_other_blocks(old self, addresses)
 
   kept = size % @block_size
   if kept == 0 or bytes.is_empty() { return }
@@ -171,6 +192,16 @@ pub fn Disk.fill_last_block(edit self, addresses: [Address], size: Size, bytes: 
 pub fn Disk.write_new_blocks(edit self, addresses: [Address], size: Size, bytes: [u8]) {
   require addresses.size == (size + bytes.size).ceil_div(@block_size)
   proved require @fits(addresses, size + bytes.size)
+  claim every at in 0..size + bytes.size {
+    @byte_at(addresses, at)
+      == if at < size.ceil_div(@block_size) * @block_size {
+        (old self).byte_at(addresses, at)
+      } else {
+        bytes[at - size]
+      }
+  }
+
+  claim @keeps_other_blocks(old self, addresses)
 
   first = size.ceil_div(@block_size)
   if first == addresses.size { return }

@@ -41,6 +41,7 @@ fn bridge(left: Gaps, right: Gaps) -> Gap? {
 // children 2n and 2n + 1, and the leaves begin at node `leaf_count`.
 pub type GapTree { pub readonly leaf_count: Size, nodes: List<Gaps?> }
   where leaf_count >= 1, nodes.size == 2 * leaf_count
+  claim is_power_of_two(@leaf_count)
   claim every node in 1..@leaf_count { is_joined(@nodes, node) }
 
 pub spec fn GapTree.leaf(self, leaf: Int) -> Gaps? {
@@ -56,6 +57,7 @@ pub fn GapTree.new(part_count: Size) -> GapTree {
   // The leaves are only in order if their number is a power of two.
   var leaf_count: Size = 1
   while leaf_count < part_count {
+    invariant is_power_of_two(leaf_count)
     decreases part_count - leaf_count
 
     leaf_count *= 2
@@ -121,17 +123,30 @@ pub fn GapTree.next_leaf(self, start: Size) -> Size? {
 
   // It goes right past the parts that are full, and up a level whenever a parent begins there.
   var node = @leaf_count + start, level_end = @nodes.size
+  spec var width = 1  // How many leaves a node on this level has.
   while @nodes[node] is none {
+    invariant 1 <= node < level_end and level_end * width == @nodes.size
+    invariant is_power_of_two(level_end) and is_power_of_two(width)
+    invariant @is_full_between(@leaf_count + start, node * width)
     decreases level_end - node
 
+    proof is_full_below(self, node, width)
     node += 1
     if node == level_end { return none }
-    if node % 2 == 0 { (node, level_end) = (node / 2, level_end / 2) }
+    if node % 2 == 0 {
+      (node, level_end) = (node / 2, level_end / 2)
+      spec width *= 2
+    }
   }
 
   while node < @leaf_count {
+    invariant 1 <= node < @nodes.size and @nodes[node] is not none and is_power_of_two(width)
+    invariant (node + 1) * width <= @nodes.size
+    invariant @is_full_between(@leaf_count + start, node * width)
     decreases @nodes.size - node
 
+    spec width /= 2
+    proof is_full_below(self, 2 * node, width)
     node = if @nodes[2 * node] is none { 2 * node + 1 } else { 2 * node }
   }
 

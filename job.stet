@@ -2,6 +2,8 @@
 
 must only panic explicitly
 
+part proofs/job
+
 import ./disk { BlockSize }
 
 // The position of a plane in its job.
@@ -56,7 +58,7 @@ pub data Job { block_size: BlockSize, band_count: Size, planes: List<Demand> }
 // Makes a job of no bands.
 pub fn Job.empty(block_size: BlockSize, plane_count: Size) -> Job {
   claim result.block_size == block_size and result.planes.size == plane_count
-  claim result.band_count == 0
+  claim result.band_count == 0 and every demand in result.planes { demand.offsets == [0] }
 
   // allow(slow-guard): It looks at each plane once.
   Job { block_size, band_count: 0, planes: List.filled(plane_count, Demand { offsets: [0] }) }
@@ -84,21 +86,49 @@ pub fn Job.block_count(self) -> Size {
   total
 }
 
-// Counts the blocks that the job would have with one more band.
+// The blocks that the job would have with one more band.
+pub spec fn Job.total_blocks_with(self, needs: [Size]) -> Int {
+  blocks_with(self, needs, @planes.size)
+}
+
 pub fn Job.block_count_with(self, needs: [Size]) -> Size {
   proved require needs.size == @planes.size
+  proved require every plane, demand in @planes {
+    demand.file_size() + needs[plane] <= Size.largest()
+  }
+
+  claim result == @total_blocks_with(needs)
 
   var total: Size = 0
   for plane, demand in @planes {
-    total += (demand.file_size() + needs[plane]).ceil_div(@block_size)
+    invariant total == blocks_with(self, needs, plane)
+
+    blocks = (demand.file_size() + needs[plane]).ceil_div(@block_size)
+    total = Size.of(total + blocks) else panic("a band can't have over 2^56 blocks")
   }
 
   total
 }
 
+// Whether this is the job `before`, with one more band of these needs.
+pub spec fn Job.has_added(self, before: Job, needs: [Size]) -> Bool {
+  @block_size == before.block_size
+    and @band_count == before.band_count + 1
+    and @planes.size == before.planes.size == needs.size
+    and every plane, was in before.planes {
+      @planes[plane].offsets == was.offsets + [was.file_size() + needs[plane]]
+    }
+}
+
 pub fn Job.add_band(edit self, needs: [Size]) {
-  proved require needs.size == @planes.size
+  proved require needs.size == @planes.size, @planes.size > 0
+  proved require every plane, demand in @planes {
+    demand.file_size() + needs[plane] <= Size.largest()
+  }
+
+  claim @has_added(old self, needs) and @total_blocks() == (old self).total_blocks_with(needs)
 
   for plane, edit demand in @planes { demand.add_band(needs[plane]) }
   @band_count += 1
+  proof counts_added(old self, self, needs, needs.size)
 }

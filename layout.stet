@@ -43,6 +43,14 @@ pub spec fn Layout.blocks_of(self, owner: PlaneNumber?) -> [Address] {
   owned_before(self, owner, @pattern.size)
 }
 
+// Whether the same slots are filled as in `before`, by the same planes.
+pub spec fn Layout.keeps_blocks(self, before: Layout) -> Bool {
+  order_of(@pattern) == order_of(before.pattern)
+    and @filled_end == before.filled_end
+    and @addresses[..@filled_end] == before.addresses[..@filled_end]
+    and every plane: PlaneNumber { @blocks_of(plane) == before.blocks_of(plane) }
+}
+
 // Puts the blocks of `order` at these addresses, and spreads the slots left over evenly among them.
 pub fn Layout.spread(order: [PlaneNumber], take addresses: List<Address>) -> Layout {
   require order.size <= addresses.size <= 2 * order.size
@@ -109,15 +117,19 @@ pub fn Layout.spare_addresses(self) -> List<Address> {
 // Adds slots to the room.
 pub fn Layout.add_room(edit self, addresses: [Address]) {
   proved require ascends(@addresses + addresses)
-  claim @addresses == old @addresses + addresses and order_of(@pattern) == order_of(old @pattern)
+  claim @addresses == old @addresses + addresses and @keeps_blocks(old self)
 
   @addresses.extend(addresses)
   @pattern.grow_by(addresses.size, none)
-  proof ignores_last_spares(@pattern, old @pattern.size)
+  proof has_same_blocks(old self, self, @pattern.size)
 }
 
 // Returns the address after the last slot, or the disk's start if there are no slots.
 pub fn Layout.next_address(self) -> Address {
+  proved require every address in @addresses { address < Size.largest() }
+  claim every address in @addresses { address < result }
+  claim result == (@addresses.last() else -1) + 1
+
   if @addresses.last() is some(last) { last + 1 } else { 0 }
 }
 
@@ -128,11 +140,20 @@ pub fn Layout.empty_at_end(self) -> Size { @pattern.size - @filled_end }
 // Returns its address.
 pub fn Layout.fill_next(edit self, plane: PlaneNumber, leaves_spare: Bool) -> Address {
   require Int(leaves_spare) < @empty_at_end()
+  claim @addresses == old @addresses and @filled_end == old @filled_end + 1 + Int(leaves_spare)
+  claim order_of(@pattern) == order_of(old @pattern) + [plane]
+  claim @blocks_of(plane) == (old self).blocks_of(plane) + [result]
+  claim every other: PlaneNumber {
+    other == plane or @blocks_of(other) == (old self).blocks_of(other)
+  }
 
   slot = @filled_end + Int(leaves_spare)
   @pattern[slot] = plane
   @room_start = max(@room_start, slot + 1)
   @filled_end = slot + 1
+  proof has_same_blocks(old self, self, slot)
+  proof has_same_blocks(self, self, slot + 1)
+  prove order_of(@pattern[..slot + 1]) == order_of(@pattern[..slot]) + [plane]
   @addresses[slot]
 }
 
@@ -140,11 +161,13 @@ pub fn Layout.fill_next(edit self, plane: PlaneNumber, leaves_spare: Bool) -> Ad
 pub fn Layout.split_off(edit self, start: Size) -> List<Address> {
   require @filled_end <= start <= @pattern.size
   claim @addresses == (old @addresses)[..start] and result == (old @addresses)[start..]
-  claim @pattern == (old @pattern)[..start]
+  claim @keeps_blocks(old self)
 
   @room_start = min(@room_start, start)
   @pattern.truncate(start)
-  @addresses.split_off(start)
+  removed = @addresses.split_off(start)
+  proof has_same_blocks(old self, self, start)
+  removed
 }
 
 // Gives the same slots other owners, and leaves none of them as room.

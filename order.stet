@@ -38,14 +38,28 @@ pub fn fresh_order(job: Job) -> List<PlaneNumber> {
 // Returns the end of that order: the blocks that only the last band needs.
 pub fn last_band_order(job: Job) -> List<PlaneNumber> {
   require job.band_count > 0
+  claim has_last_band(job, result, job.planes.size)
 
   var order = List<PlaneNumber>()
   for plane, demand in job.planes {
+    invariant has_last_band(job, order, plane)
+
     earlier = demand.offsets[job.band_count - 1].ceil_div(job.block_size)
     order.grow_by(demand.file_size().ceil_div(job.block_size) - earlier, plane)
   }
 
   order
+}
+
+// Whether an order has just the blocks that only the last band needs, of the planes before `end`.
+pub spec fn has_last_band(job: Job, order: [PlaneNumber], end: Int) -> Bool {
+  job.band_count > 0
+    and (every plane in order { plane < end })
+    and every plane, demand in job.planes {
+      plane >= end
+        or blocks_in(order, plane)
+          == job.blocks_of(plane) - demand.offsets[job.band_count - 1].ceil_div(job.block_size)
+    }
 }
 
 // Whether an order has each plane's blocks, and no others.

@@ -80,8 +80,7 @@ fn Bundle.mend(edit self, edit space: Space, changed: PlaneNumber, headroom: Siz
 
   // The room counts as free blocks here, or the plane would drift into it.
   slot_count = @layout.addresses.size
-  room = @layout.split_off(@layout.room_start)
-  space.release(room)
+  room = free_slots(edit @layout, edit space, @layout.room_start)
   @top_up_spares(edit space, room.first())
   if @job.block_count() <= @layout.pattern.size {
     proof fit_on_disk(@layout.addresses, space)
@@ -95,6 +94,9 @@ fn Bundle.mend(edit self, edit space: Space, changed: PlaneNumber, headroom: Siz
 
 // Sets aside the part of a freed room that the layout hasn't grown over.
 fn take_back_room(edit layout: Layout, edit space: Space, room: [Address]) {
+  proved require are_used(layout.addresses, space), can_take_back(room, layout, space)
+  claim is_resized(old layout, layout, old space, space)
+
   rest = room[room.partition_point(address => address < layout.next_address())..]
   space.occupy(rest)
   layout.add_room(rest)
@@ -103,6 +105,8 @@ fn take_back_room(edit layout: Layout, edit space: Space, room: [Address]) {
 fn Bundle.lay_out_afresh(edit self, edit space: Space, room: Size = 0, least_slots: Size = 0) {
   proved require @can_be_laid_out(space)
   proved require @job.total_blocks() + room <= space.free_count + @layout.addresses.size
+  proved require least_slots <= space.free_count + @layout.addresses.size
+  proved require least_slots <= slots_with_spares(@job.total_blocks(), @spare_percent) + room
   claim has_traded(old space, space, old @layout.addresses, @layout.addresses)
   claim is_fresh(@layout, @job)
 
@@ -114,8 +118,8 @@ fn Bundle.lay_out_afresh(edit self, edit space: Space, room: Size = 0, least_slo
 // bundle with no slots begins where its room did.
 fn Bundle.top_up_spares(edit self, edit space: Space, room_address: Address?) {
   proved require @can_be_laid_out(space), @job.total_blocks() <= 2 * Size.max_items()
-  claim has_traded(old space, space, old @layout.addresses, @layout.addresses)
-  claim @can_be_laid_out(space) and order_of(@layout.pattern) == order_of(old @layout.pattern)
+  proved require if room_address is some(address) { space.is_free(address) }
+  claim is_resized(old @layout, @layout, old space, space)
 
   start = if @layout.addresses.is_empty() {
     room_address else return

@@ -63,6 +63,7 @@ spec fn Bundle.is_well_formed(
   @job.block_size == block_size
     and has_every_block(@job, order_of(@layout.pattern))
     and @files.size == @job.planes.size
+    and @files.size > 0
     and are_different(@files)
     and every plane, file_name in @files {
       files.get(file_name) is some(file)
@@ -151,6 +152,30 @@ spec fn Volume.are_new_files(self, files: [Text]) -> Bool {
   files.size > 0 and are_different(files) and every file in files { not @files.has(file) }
 }
 
+// A band has to fit in its bundle's empty blocks and the free ones.
+spec fn Volume.can_add(self, name: Text, needs: [Size]) -> Bool {
+  @bundles.get(name) is some(bundle)
+    and needs.size == bundle.files.size
+    and bundle.job.total_blocks_with(needs) <= bundle.layout.addresses.size + @free_blocks()
+}
+
+spec fn Volume.can_add_further_along(self, name: Text, needs: [Size]) -> Bool {
+  @bundles.get(name) is some(bundle) and bundle.fits_further_along(@space, needs)
+}
+
+spec fn Bundle.fits_further_along(self, space: Space, needs: [Size]) -> Bool {
+  @job.total_blocks_with(needs) - @job.total_blocks() <= blocks_further_along(@layout, space)
+}
+
+// Counts the blocks after a layout's last filled one that are free, or its own.
+spec fn blocks_further_along(layout: Layout, space: Space) -> Int {
+  opaque
+
+  start = (layout.addresses.get(layout.filled_end - 1) else -1) + 1
+  range_list(start, space.block_count)
+    .count(at => space.is_free(at) or any own in layout.addresses { own == at })
+}
+
 // A new plane has to fit in its old blocks, its bundle's spare ones and the free ones.
 spec fn Volume.can_replace(self, plane: Plane, size: Size) -> Bool {
   @files.get(plane.file) is some(file)
@@ -194,6 +219,30 @@ spec fn Volume.keeps_planes(self, before: Volume, name: Text, changed: Plane?) -
         now.job.planes.get(number) == was.job.planes.get(number)
       }
     }
+}
+
+// Whether a bundle has the same files as in `before`, and one more band with these needs.
+spec fn Volume.has_added_needs(self, before: Volume, name: Text, needs: [Size]) -> Bool {
+  @bundles.get(name) is some(now)
+    and before.bundles.get(name) is some(was)
+    and now.files == was.files
+    and now.job.has_added(was.job, needs)
+}
+
+// Whether each of a bundle's files has its bytes of `before`, and then its part of the band.
+pub spec fn Volume.has_added_bytes(self, before: Volume, name: Text, band: [[u8]]) -> Bool {
+  @bundles.get(name) is some(bundle)
+    and bundle.files.size == band.size
+    and every plane, file in bundle.files {
+      before.contents(file) is some(bytes) and @contents(file) == bytes + band[plane]
+    }
+}
+
+// Whether every block that a file had in `before` is still where it was.
+spec fn Volume.keeps_addresses(self, before: Volume) -> Bool {
+  every name: Text {
+    blocks_of(before.files, name).is_prefix_of(blocks_of(@files, name))
+  }
 }
 
 spec fn Volume.keeps_other_bundles(self, before: Volume, changed: Text) -> Bool {

@@ -97,14 +97,23 @@ pub fn Space.allocate_at(edit self, start: Address, most: Size) -> List<Address>
 // Takes the nearest free blocks from `start` on, up to `most` of them.
 pub fn Space.allocate_from(edit self, start: Address, most: Size) -> List<Address> {
   claim result.size <= most and ascends(result) and every address in result { start <= address }
+  claim result.size == most or every address in start..@block_count { not @is_free(address) }
   claim @has_taken(old self, result)
 
   var addresses = List<Address>(), at = start
   while addresses.size < most {
+    invariant addresses.size <= most and ascends(addresses) and @has_taken(old self, addresses)
+    invariant start <= at and every address in addresses { start <= address < at }
+    invariant every address in start..at { not @is_free(address) }
     decreases most - addresses.size
 
     free = @next_free(at) else break
+    prove every address in start..free { not @is_free(address) }
     run = @allocate_at(free, most - addresses.size)
+    prove every address in free..free + run.size { not @is_free(address) } by {
+      prove run[address - free] == address
+    }
+
     at = free + run.size
     addresses.append(run)
   }
@@ -171,12 +180,26 @@ fn Space.next_free(self, start: Address) -> Address? {
   claim every address in start..(result else @block_count) { not @is_free(address) }
 
   if @next_free_in_word(start) is some(address) { return address }
-  word = try @tree.next_leaf(start / 64 + 1)
+  found = @tree.next_leaf(start / 64 + 1)
+  prove every address in start..min(64 * (found else @tree.leaf_count), @block_count) {
+    not @is_free(address)
+  } by {
+    prove describes(@tree.leaf(address / 64), @used, @block_count, address / 64)
+  }
+
+  word = try found
+  prove describes(@tree.leaf(word), @used, @block_count, word)
   @next_free_in_word(64 * word)
 }
 
 fn Space.next_free_in_word(self, start: Address) -> Address? {
+  spec end = 64 * (start / 64) + 64
+  claim if result is some(address) { start <= address < end and @is_free(address) }
+  claim every address in start..(result else end) { not @is_free(address) }
+
   for address in start..min(64 * (start / 64) + 64, @block_count) {
+    invariant every earlier in start..address { not @is_free(earlier) }
+
     if (@used[address / 64] >> (address % 64)) & 1 == 0 { return address }
   }
 

@@ -6,14 +6,16 @@ pub module
 must only panic explicitly
 must terminate
 
-part bands, bundles, moving, reweaving, rules, proofs/moving, proofs/weave
+part bands, bundles, moving, reweaving, rules, proofs/bands, proofs/moving, proofs/weave
 
 import ./buffers { are_just_enough, is_within_headroom, smallest_buffers }
 import ./disk { Disk, Move, are_separate, ascends, same_blocks_same_bytes }
 import ./job { Demand, Job, PlaneNumber }
 import ./layout { Layout, finds_slot, lists_blocks, order_of }
 import ./mend { has_other_blocks, mended }
-import ./order { blocks_in, counts_every_block, fresh_order, has_every_block, last_band_order }
+import ./order {
+  blocks_in, counts_every_block, fresh_order, has_every_block, last_band_order, one_more_band,
+}
 import ./press
 import ./space { Space }
 

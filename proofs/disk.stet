@@ -37,9 +37,21 @@ pub proof fn same_blocks_same_bytes(
   size: Size,
 ) {
   require before.block_size == after.block_size
-  require sources.size == targets.size == size.ceil_div(before.block_size)
+  require targets.size >= sources.size == size.ceil_div(before.block_size)
   require every index, source in sources { after.block(targets[index]) == before.block(source) }
   claim after.bytes_in(targets, size) == before.bytes_in(sources, size)
+}
+
+pub proof fn joins_bytes(
+  before: Disk,
+  after: Disk,
+  addresses: [Address],
+  size: Size,
+  bytes: [u8],
+  end: Size,
+) {
+  require end == size + bytes.size, after.has_added(before, addresses, size, bytes, end)
+  claim after.bytes_in(addresses, end) == before.bytes_in(addresses, size) + bytes
 }
 
 // Says which bytes of a string of blocks are in the block of this index.

@@ -41,3 +41,27 @@ proof fn starts_in_a_leaf(tree: GapTree, node: Int) {
     starts_in_a_leaf(tree, 2 * node + 1)
   }
 }
+
+spec fn is_power_of_two(number: Int) -> Bool {
+  decreases number
+  claim if result { number >= 1 }
+
+  if number <= 1 { number == 1 } else { number % 2 == 0 and is_power_of_two(number / 2) }
+}
+
+// Whether `start` doesn't come after `end`, and no node from the one up to the other has a gap.
+spec fn GapTree.is_full_between(self, start: Int, end: Int) -> Bool {
+  0 <= start <= end <= @nodes.size and every node in start..end { @nodes[node] is none }
+}
+
+// If a node has no gap, nor has any on a level below it.
+proof fn is_full_below(tree: GapTree, node: Int, width: Int) {
+  require 1 <= node < tree.nodes.size, is_power_of_two(width), (node + 1) * width <= tree.nodes.size
+  claim if tree.nodes[node] is none { tree.is_full_between(node * width, (node + 1) * width) }
+  decreases width
+
+  if width > 1 {
+    is_full_below(tree, 2 * node, width / 2)
+    is_full_below(tree, 2 * node + 1, width / 2)
+  }
+}

@@ -161,3 +161,81 @@ pub proof fn keeps_first_need(layout: Layout, job: Job) {
     if other_slot < slot { starts_order(layout.pattern[..slot], other_slot + 1) }
   }
 }
+
+// The slot that has the block at this position of the order.
+spec fn slot_at(pattern: [PlaneNumber?], position: Int) -> Int {
+  require 0 <= position < order_of(pattern).size
+  decreases pattern.size
+  claim 0 <= result < pattern.size and pattern[result] == order_of(pattern)[position]
+  claim position_of(pattern, result) == position
+
+  last = pattern.size - 1
+  if position < order_of(pattern[..last]).size { slot_at(pattern[..last], position) } else { last }
+}
+
+// If the addresses are by first need, so is the order.
+pub proof fn has_first_need(layout: Layout, job: Job) {
+  spec order = order_of(layout.pattern)
+
+  require every plane in order { plane < job.planes.size }
+  require layout.is_by_first_need(job)
+
+  claim is_by_first_need(job, order)
+
+  prove every band in 0..job.band_count {
+    every later in 0..order.size {
+      every earlier in 0..later {
+        if is_needed_by(job, order, later, band) { is_needed_by(job, order, earlier, band) }
+      }
+    }
+  } by {
+    spec early_slot = slot_at(layout.pattern, earlier)
+    spec late_slot = slot_at(layout.pattern, later)
+    if late_slot < early_slot { starts_order(layout.pattern[..early_slot], late_slot) }
+    prove layout.addresses[early_slot] < layout.addresses[late_slot]
+    finds_block(layout, early_slot, order[earlier])
+    finds_block(layout, late_slot, order[later])
+  }
+}
+
+// Spare slots after the last filled one make no difference to the blocks before `end`.
+proof fn has_same_blocks(before: Layout, after: Layout, end: Int) {
+  require before.filled_end <= end <= after.pattern.size
+  require every slot in 0..before.filled_end {
+    after.pattern[slot] == before.pattern[slot] and after.addresses[slot] == before.addresses[slot]
+  }
+
+  require every slot in before.filled_end..end { after.pattern[slot] is none }
+  claim order_of(after.pattern[..end]) == order_of(before.pattern)
+  claim every plane: PlaneNumber { owned_before(after, plane, end) == before.blocks_of(plane) }
+
+  ignores_last_spares(before.pattern, before.filled_end)
+  ignores_last_spares(after.pattern[..end], before.filled_end)
+  prove after.pattern[..end][..before.filled_end] == before.pattern[..before.filled_end]
+  prove every plane: PlaneNumber { owned_before(after, plane, end) == before.blocks_of(plane) } by {
+    owns_no_spares(before, plane, before.filled_end, before.pattern.size)
+    owns_no_spares(after, plane, before.filled_end, end)
+    owns_alike(before, after, plane, before.filled_end)
+  }
+}
+
+proof fn owns_no_spares(layout: Layout, plane: PlaneNumber, start: Int, end: Int) {
+  require 0 <= start <= end <= layout.pattern.size
+  require every slot in start..end { layout.pattern[slot] is none }
+  claim owned_before(layout, plane, end) == owned_before(layout, plane, start)
+  decreases end
+
+  if start < end { owns_no_spares(layout, plane, start, end - 1) }
+}
+
+proof fn owns_alike(one: Layout, other: Layout, plane: PlaneNumber, end: Int) {
+  require 0 <= end <= min(one.pattern.size, other.pattern.size)
+  require every slot in 0..end {
+    one.pattern[slot] == other.pattern[slot] and one.addresses[slot] == other.addresses[slot]
+  }
+
+  claim owned_before(one, plane, end) == owned_before(other, plane, end)
+  decreases end
+
+  if end > 0 { owns_alike(one, other, plane, end - 1) }
+}

@@ -79,3 +79,47 @@ proof fn counts_first_planes(job: Job, order: [PlaneNumber], end: Int) {
 
   if end > 0 { counts_first_planes(job, order, end - 1) }
 }
+
+// A band's new blocks make an order whole again, and keep it by first need if it was.
+pub proof fn one_more_band(
+  before: Job,
+  job: Job,
+  needs: [Size],
+  order: [PlaneNumber],
+  added: [PlaneNumber],
+) {
+  require job.has_added(before, needs), has_every_block(before, order)
+  require has_last_band(job, added, job.planes.size)
+
+  spec longer = order + added
+  claim has_every_block(job, longer)
+  claim order.size == before.total_blocks() and longer.size == job.total_blocks()
+  claim if is_by_first_need(before, order) { is_by_first_need(job, longer) }
+
+  counts_every_block(before, order)
+  prove every plane in 0..job.planes.size { blocks_in(longer, plane) == job.blocks_of(plane) }
+  prove has_every_block(job, longer)
+  counts_every_block(job, longer)
+  prove every position in 0..longer.size {
+    is_needed_by(job, longer, position, before.band_count)
+  } by {
+    prove blocks_in(longer[..position], longer[position]) < blocks_in(longer, longer[position])
+  }
+
+  prove every position in 0..order.size {
+    every band in 0..before.band_count {
+      is_needed_by(job, longer, position, band) == is_needed_by(before, order, position, band)
+    }
+  } by {
+    prove longer[..position] == order[..position]
+  }
+
+  prove every position in order.size..longer.size {
+    every band in 0..before.band_count { not is_needed_by(job, longer, position, band) }
+  } by {
+    spec plane = longer[position]
+    prove longer[..position] == order + added[..position - order.size]
+    prove covered_by(job, longer[..position], plane) >= covered_by(before, order, plane)
+    prove job.planes[plane].offsets[band + 1] <= before.planes[plane].file_size()
+  }
+}

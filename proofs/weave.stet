@@ -34,6 +34,24 @@ spec fn has_traded(before: Space, after: Space, given: [Address], taken: [Addres
     }
 }
 
+// Whether a layout has only taken free blocks as empty slots, or given some back.
+spec fn is_resized(before: Layout, after: Layout, space_before: Space, space: Space) -> Bool {
+  has_traded(space_before, space, before.addresses, after.addresses)
+    and are_used(after.addresses, space)
+    and space.free_count + after.addresses.size == space_before.free_count + before.addresses.size
+    and after.keeps_blocks(before)
+}
+
+spec fn slots_with_spares(block_count: Int, spare_percent: Int) -> Int {
+  block_count + (block_count * spare_percent).ceil_div(100)
+}
+
+// Whether the blocks of a freed room are still free, unless the layout has grown over them.
+spec fn can_take_back(room: [Address], layout: Layout, space: Space) -> Bool {
+  ascends(room)
+    and every address in room { space.is_free(address) or layout.addresses.has(address) }
+}
+
 proof fn fit_on_disk(addresses: [Address], space: Space) {
   require ascends(addresses), are_used(addresses, space)
   claim addresses.size <= space.block_count
@@ -179,7 +197,7 @@ spec fn is_laid_out(
     and (if before.bundles.get(name) is some(previous) {
       previous.files == bundle.files
     } else {
-      every each in bundle.files { before.files.get(each) is some(file) and file.bundle is none }
+      every each in bundle.files { before.files.get(each)?.bundle is none }
     })
     and (every other: Text {
       other == name or bundles.get(other) == before.bundles.get(other)
