@@ -195,7 +195,9 @@ fn extend_room(edit layout: Layout, edit space: Space, wanted: Size) {
     }
 
   if wanted <= layout.empty_at_end() { return }
-  layout.add_room(space.allocate_from(layout.next_address(), wanted - layout.empty_at_end()))
+  room = space.allocate_from(layout.next_address(), wanted - layout.empty_at_end())
+  layout.add_room(room)
+  proof takes_room(old layout, layout, old space, space, room)
 }
 
 // Puts the job's last blocks after the filled ones. It leaves out a spare block if the rest

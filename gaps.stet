@@ -57,7 +57,6 @@ pub fn GapTree.new(part_count: Size) -> GapTree {
   // The leaves are only in order if their number is a power of two.
   var leaf_count: Size = 1
   while leaf_count < part_count {
-    invariant is_power_of_two(leaf_count)
     decreases part_count - leaf_count
 
     leaf_count *= 2
@@ -125,14 +124,18 @@ pub fn GapTree.next_leaf(self, start: Size) -> Size? {
   var node = @leaf_count + start, level_end = @nodes.size
   spec var width = 1  // How many leaves a node on this level has.
   while @nodes[node] is none {
-    invariant 1 <= node < level_end and level_end * width == @nodes.size
+    // This stands alone so that an importer can see, without the claims, that both loops end.
+    invariant 1 <= node < level_end
+    invariant level_end * width == @nodes.size
     invariant is_power_of_two(level_end) and is_power_of_two(width)
+
+    // All the leaves from `start` up to this node's first are full.
     invariant @is_full_between(@leaf_count + start, node * width)
     decreases level_end - node
 
     proof is_full_below(self, node, width)
     node += 1
-    if node == level_end { return none }
+    if node >= level_end { return none }
     if node % 2 == 0 {
       (node, level_end) = (node / 2, level_end / 2)
       spec width *= 2
@@ -140,8 +143,11 @@ pub fn GapTree.next_leaf(self, start: Size) -> Size? {
   }
 
   while node < @leaf_count {
-    invariant 1 <= node < @nodes.size and @nodes[node] is not none and is_power_of_two(width)
+    invariant 1 <= node < @nodes.size
+    invariant @nodes[node] is not none and is_power_of_two(width)
     invariant (node + 1) * width <= @nodes.size
+
+    // That still holds on the way down, since it only passes over a child that's full.
     invariant @is_full_between(@leaf_count + start, node * width)
     decreases @nodes.size - node
 

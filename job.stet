@@ -101,8 +101,6 @@ pub fn Job.block_count_with(self, needs: [Size]) -> Size {
 
   var total: Size = 0
   for plane, demand in @planes {
-    invariant total == blocks_with(self, needs, plane)
-
     blocks = (demand.file_size() + needs[plane]).ceil_div(@block_size)
     total = Size.of(total + blocks) else panic("a band can't have over 2^56 blocks")
   }
@@ -130,5 +128,4 @@ pub fn Job.add_band(edit self, needs: [Size]) {
 
   for plane, edit demand in @planes { demand.add_band(needs[plane]) }
   @band_count += 1
-  proof counts_added(old self, self, needs, needs.size)
 }

@@ -153,7 +153,6 @@ pub fn Layout.fill_next(edit self, plane: PlaneNumber, leaves_spare: Bool) -> Ad
   @filled_end = slot + 1
   proof has_same_blocks(old self, self, slot)
   proof has_same_blocks(self, self, slot + 1)
-  prove order_of(@pattern[..slot + 1]) == order_of(@pattern[..slot]) + [plane]
   @addresses[slot]
 }
 

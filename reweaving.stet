@@ -100,6 +100,7 @@ fn take_back_room(edit layout: Layout, edit space: Space, room: [Address]) {
   rest = room[room.partition_point(address => address < layout.next_address())..]
   space.occupy(rest)
   layout.add_room(rest)
+  proof takes_room(old layout, layout, old space, space, rest)
 }
 
 fn Bundle.lay_out_afresh(edit self, edit space: Space, room: Size = 0, least_slots: Size = 0) {

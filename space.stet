@@ -101,14 +101,14 @@ pub fn Space.allocate_from(edit self, start: Address, most: Size) -> List<Addres
   claim @has_taken(old self, result)
 
   var addresses = List<Address>(), at = start
-  while addresses.size < most {
-    invariant addresses.size <= most and ascends(addresses) and @has_taken(old self, addresses)
+  for gap_count in 0..most {
+    invariant gap_count <= addresses.size <= most and ascends(addresses)
+    invariant @has_taken(old self, addresses)
     invariant start <= at and every address in addresses { start <= address < at }
     invariant every address in start..at { not @is_free(address) }
-    decreases most - addresses.size
 
+    if addresses.size == most { break }
     free = @next_free(at) else break
-    prove every address in start..free { not @is_free(address) }
     run = @allocate_at(free, most - addresses.size)
     prove every address in free..free + run.size { not @is_free(address) } by {
       prove run[address - free] == address
@@ -188,7 +188,6 @@ fn Space.next_free(self, start: Address) -> Address? {
   }
 
   word = try found
-  prove describes(@tree.leaf(word), @used, @block_count, word)
   @next_free_in_word(64 * word)
 }
 
@@ -198,8 +197,6 @@ fn Space.next_free_in_word(self, start: Address) -> Address? {
   claim every address in start..(result else end) { not @is_free(address) }
 
   for address in start..min(64 * (start / 64) + 64, @block_count) {
-    invariant every earlier in start..address { not @is_free(earlier) }
-
     if (@used[address / 64] >> (address % 64)) & 1 == 0 { return address }
   }
 

@@ -273,13 +273,11 @@ proof fn stays_by_first_need(before: Volume, after: Volume, name: Text) {
 
   if before.is_by_first_need(name) {
     prove was.is_well_formed(name, before.disk.block_size, before.files)
-    prove now.is_well_formed(name, after.disk.block_size, after.files)
     prove every plane in 0..was.job.planes.size {
       before.blocks_of_plane(was, plane) == was.layout.blocks_of(plane)
     }
 
     layout.has_first_need(was.layout, was.job)
-    prove is_in_order(now)
     layout.keeps_first_need(now.layout, now.job)
     buffers.first_need_is_best(now.job, order_of(now.layout.pattern))
     finds_first_need(after, name)

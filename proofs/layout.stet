@@ -192,7 +192,6 @@ pub proof fn has_first_need(layout: Layout, job: Job) {
     spec early_slot = slot_at(layout.pattern, earlier)
     spec late_slot = slot_at(layout.pattern, later)
     if late_slot < early_slot { starts_order(layout.pattern[..early_slot], late_slot) }
-    prove layout.addresses[early_slot] < layout.addresses[late_slot]
     finds_block(layout, early_slot, order[earlier])
     finds_block(layout, late_slot, order[later])
   }
@@ -210,12 +209,9 @@ proof fn has_same_blocks(before: Layout, after: Layout, end: Int) {
   claim every plane: PlaneNumber { owned_before(after, plane, end) == before.blocks_of(plane) }
 
   ignores_last_spares(before.pattern, before.filled_end)
-  ignores_last_spares(after.pattern[..end], before.filled_end)
-  prove after.pattern[..end][..before.filled_end] == before.pattern[..before.filled_end]
   prove every plane: PlaneNumber { owned_before(after, plane, end) == before.blocks_of(plane) } by {
     owns_no_spares(before, plane, before.filled_end, before.pattern.size)
     owns_no_spares(after, plane, before.filled_end, end)
-    owns_alike(before, after, plane, before.filled_end)
   }
 }
 
@@ -226,16 +222,4 @@ proof fn owns_no_spares(layout: Layout, plane: PlaneNumber, start: Int, end: Int
   decreases end
 
   if start < end { owns_no_spares(layout, plane, start, end - 1) }
-}
-
-proof fn owns_alike(one: Layout, other: Layout, plane: PlaneNumber, end: Int) {
-  require 0 <= end <= min(one.pattern.size, other.pattern.size)
-  require every slot in 0..end {
-    one.pattern[slot] == other.pattern[slot] and one.addresses[slot] == other.addresses[slot]
-  }
-
-  claim owned_before(one, plane, end) == owned_before(other, plane, end)
-  decreases end
-
-  if end > 0 { owns_alike(one, other, plane, end - 1) }
 }

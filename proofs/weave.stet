@@ -42,6 +42,23 @@ spec fn is_resized(before: Layout, after: Layout, space_before: Space, space: Sp
     and after.keeps_blocks(before)
 }
 
+// Taking free blocks as room resizes a layout. An importer's brief search needs this as a lemma.
+proof fn takes_room(
+  before: Layout,
+  after: Layout,
+  space_before: Space,
+  space: Space,
+  room: [Address],
+) {
+  require are_used(before.addresses, space_before), space.has_taken(space_before, room)
+  require after.addresses == before.addresses + room, after.keeps_blocks(before)
+  claim is_resized(before, after, space_before, space)
+
+  prove every address: Address {
+    after.addresses.has(address) == (before.addresses.has(address) or room.has(address))
+  }
+}
+
 spec fn slots_with_spares(block_count: Int, spare_percent: Int) -> Int {
   block_count + (block_count * spare_percent).ceil_div(100)
 }
