@@ -9,7 +9,7 @@
 2. The blocks of a fresh weave are in the order of the band that first needs them.
 3. The reported buffers are enough to print the job in one forward pass, and the head never goes back during it.
 4. No reported buffer could be one byte smaller for that order.
-5. Replacing a plane never starves the press: no buffer ends up more than the headroom above what a fresh weave needs.
+5. Replacing a plane never starves the press: it leaves no buffer more than the headroom above what a fresh weave needs.
 6. A call that's refused changes nothing, and no block is ever lost or given to two files. So a band is added to all its planes or to none.
 7. After every band, a job with no replaced plane has the same bytes, order of blocks and buffer sizes as if it had been written whole and woven.
 8. Adding a band moves nothing while the blocks further along can hold it, and never disturbs a file outside the bundle.
