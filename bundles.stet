@@ -110,7 +110,7 @@ pub fn Volume.stream<E>(edit self, name: Str, print: fn(Band) fails E) fails Ref
   bundle = @bundles.get(name) else fail :no_such_bundle(name)
   sizes = @buffer_sizes(name)
   proof finds_bands(self, name)
-  press.sweep(edit @disk, bundle.job, bundle.layout, sizes, print)
+  press.sweep(edit @disk, bundle.job, bundle.layout, sizes, 0, print)
 }
 
 fn Volume.bundle(self, name: Str) -> read Bundle fails Refusal {

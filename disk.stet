@@ -101,15 +101,21 @@ pub fn Disk.read_block(edit self, address: Address, edit out: [u8], offset: Size
   out.copy_from(@bytes[start..start + out.size])
 }
 
-// Reads one block, and fills `first` and then `second` with its bytes.
-pub fn Disk.read_block_split(edit self, address: Address, edit first: [u8], edit second: [u8]) {
-  require address < @block_count, first.size + second.size <= @block_size
-  claim first == @block(address)[..first.size]
-  claim second == @block(address)[first.size..first.size + second.size]
+// Reads one block, and fills `first` and then `second` with its bytes from `offset` on.
+pub fn Disk.read_block_split(
+  edit self,
+  address: Address,
+  edit first: [u8],
+  edit second: [u8],
+  offset: Size,
+) {
+  require address < @block_count, offset + first.size + second.size <= @block_size
+  claim first == @block(address)[offset..offset + first.size]
+  claim second == @block(address)[offset + first.size..offset + first.size + second.size]
   claim @has_visited(old self, address)
 
-  @read_block(address, edit first)
-  start = address * @block_size + first.size
+  @read_block(address, edit first, offset)
+  start = address * @block_size + offset + first.size
   second.copy_from(@bytes[start..start + second.size])
 }
 

@@ -5,7 +5,7 @@ must only panic explicitly
 part proofs/press
 
 import ./buffers { are_enough, are_just_enough, bytes_read, held, is_ready, least_held }
-import ./disk { Address, Disk, finds_bytes }
+import ./disk { Address, BlockSize, Disk, finds_bytes }
 import ./job { Job, PlaneNumber }
 import ./layout { Layout, finds_block, finds_slot, order_of, position_of, starts_order }
 import ./order { blocks_in, has_every_block }
@@ -49,26 +49,35 @@ pub spec fn can_sweep(disk: Disk, job: Job, layout: Layout, sizes: [Size]) -> Bo
     and are_just_enough(job, order_of(layout.pattern), sizes)
 }
 
-// Visits the layout's slots in order, and prints each band as soon as all of it has been read.
-pub fn sweep<E>(edit disk: Disk, job: Job, layout: Layout, sizes: [Size], print: fn(Band) fails E)
-    fails E {
-  proved require can_sweep(disk, job, layout, sizes)
+// Visits the layout's slots in order, and prints each band from `first_band` on as soon as all of
+// it has been read. It reads only the blocks that hold a byte of those bands.
+pub fn sweep<E>(
+  edit disk: Disk,
+  job: Job,
+  layout: Layout,
+  sizes: [Size],
+  first_band: Size,
+  print: fn(Band) fails E,
+) fails E {
+  proved require can_sweep(disk, job, layout, sizes), first_band <= job.band_count
 
   // It prints each band once and in order, with the right bytes.
   claim before deliver(band, _) {
-    band.number == deliver.calls.size
+    band.number == first_band + deliver.calls.size
       and is_from(band, old disk, job, layout)
       and has_buffers(band, sizes)
   }
 
-  claim if succeeds { deliver.calls.size == job.band_count } else { deliver failed _ }
+  claim if succeeds { first_band + deliver.calls.size == job.band_count } else { deliver failed _ }
 
   // The head only goes back to reach the first slot.
   claim disk.meter.backward_seeks
     <= old disk.meter.backward_seeks + backward_seeks_to(old disk, layout, 0)
 
-  var buffers = empty_buffers(job, sizes), slot: Size = 0
-  for number in 0..job.band_count {
+  // A whole stream begins with the first slot, even if that's a spare one.
+  var buffers = empty_buffers(job, sizes, first_band)
+  var slot: Size = if first_band == 0 { 0 } else { skip_unwanted(job, layout, edit buffers) }
+  for number in first_band..job.band_count {
     invariant deliver.calls.size == number and has_swept(old disk, disk, layout, 0, slot)
     invariant are_filled(old disk, job, layout, sizes, buffers, slot)
 
@@ -77,8 +86,8 @@ pub fn sweep<E>(edit disk: Disk, job: Job, layout: Layout, sizes: [Size], print:
   }
 }
 
-fn empty_buffers(job: Job, sizes: [Size]) -> List<Buffer> {
-  proved require sizes.size == job.planes.size
+fn empty_buffers(job: Job, sizes: [Size], first_band: Size) -> List<Buffer> {
+  proved require sizes.size == job.planes.size, first_band <= job.band_count
   claim result.size == sizes.size and every plane, buffer in result {
     buffer.ring.size == sizes[plane]
       and buffer.held == 0
@@ -87,8 +96,23 @@ fn empty_buffers(job: Job, sizes: [Size]) -> List<Buffer> {
   }
 
   List.filled_by(sizes.size, plane => {
-    Buffer { ring: List.filled(sizes[plane], u8(0)), unread: job.planes[plane].file_size() }
+    Buffer {
+      ring: List.filled(sizes[plane], u8(0)),
+      unread: job.planes[plane].file_size(),
+      unwanted: job.planes[plane].offsets[first_band],
+    }
   })
+}
+
+// Skips to the first slot that has to be read, without moving the head, and returns it.
+fn skip_unwanted(job: Job, layout: Layout, edit buffers: [Buffer]) -> Size {
+  for slot, owner in layout.pattern {
+    plane = owner else continue
+    if buffers[plane].wants_next_block(job.block_size) { return slot }
+    buffers[plane].skip_block(job.block_size)
+  }
+
+  layout.pattern.size
 }
 
 // Drops the last band from the buffers, and reads from slot `start` on until they have all of this
@@ -162,6 +186,8 @@ type Buffer {
   band_size: Size = 0,
   // How many of the file's bytes are still on the disk.
   unread: Size,
+  // How many of those belong to bands before the first that's to be printed.
+  unwanted: Size,
 } where start + band_size <= ring.size, held <= ring.size
 
 // Drops the last band's bytes, and makes sure that the next band's will be in one piece. It moves
@@ -185,6 +211,21 @@ fn Buffer.begin_band(edit self, band_size: Size) {
   @start = 0
 }
 
+// How many bytes the file has in its next block.
+fn Buffer.next_block_size(self, block_size: BlockSize) -> Size { min(block_size, @unread) }
+
+fn Buffer.wants_next_block(self, block_size: BlockSize) -> Bool {
+  @unwanted < @next_block_size(block_size)
+}
+
+fn Buffer.skip_block(edit self, block_size: BlockSize) {
+  require not @wants_next_block(block_size)
+
+  @unwanted -= @next_block_size(block_size)
+  @unread -= @next_block_size(block_size)
+}
+
+// Takes the wanted bytes of the file's next block. If it has none, the head glides over it.
 fn Buffer.load(edit self, edit disk: Disk, address: Address) {
   require address < disk.block_count
   proved require @held + min(disk.block_size, @unread) <= @ring.size
@@ -193,13 +234,25 @@ fn Buffer.load(edit self, edit disk: Disk, address: Address) {
   claim every at in old @held..@held { @byte(at) == disk.block(address)[at - old @held] }
   claim disk.has_visited(old disk, address)
 
-  size = min(disk.block_size, @unread)
+  if not @wants_next_block(disk.block_size) {
+    @skip_block(disk.block_size)
+    return disk.pass_block(address)
+  }
+
+  offset = @unwanted
+  size = @next_block_size(disk.block_size) - offset
   end = if @start + @held < @ring.size { @start + @held } else { @start + @held - @ring.size }
   before_wrap = min(size, @ring.size - end)
   @ring.edit_split(end, (edit front, edit back) => {
-    disk.read_block_split(address, edit back[..before_wrap], edit front[..size - before_wrap])
+    disk.read_block_split(
+      address,
+      edit back[..before_wrap],
+      edit front[..size - before_wrap],
+      offset,
+    )
   })
 
   @held += size
-  @unread -= size
+  @unread -= offset + size
+  @unwanted = 0
 }

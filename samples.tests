@@ -29,6 +29,14 @@ pub fn band_of_byte(needs: [Size], offset: Int) -> Int {
   panic("the byte is past the plane's end")
 }
 
+// Says which of a plane's blocks hold a byte of this band, or of a later one.
+pub fn blocks_from(block_size: Int, needs: [Size], first_band: Int) -> List<Int> {
+  var blocks = List<Int>()
+  for offset in needs[..first_band].sum()..needs.sum() { blocks.push(offset / block_size) }
+  blocks.dedup()
+  blocks
+}
+
 // Runs a press whose buffers have these sizes, and says whether it gets to the end of the page.
 pub fn can_print(block_size: Int, needs: [List<Size>], order: [Size], sizes: [Size]) -> Bool {
   var unread = needs.map(each_band => Int(each_band.sum())), held = List.filled(needs.size, 0)
