@@ -85,17 +85,22 @@ pub fn Volume.buffer_sizes(self, name: Str) -> List<Size> fails Refusal {
 }
 
 // Reads a bundle in one forward pass, through buffers of exactly `buffer_sizes`, and calls `print`
-// with each band in turn. It stops at the first call that fails.
-pub fn Volume.stream<E>(edit self, name: Str, print: fn(Band) fails E) fails Refusal | E {
+// with each band in turn, from `first_band` on. It stops at the first call that fails. It reads
+// only the blocks that hold a byte of those bands, and may begin just past the last one.
+pub fn Volume.stream<E>(edit self, name: Str, print: fn(Band) fails E, first_band: Size = 0)
+    fails Refusal | E {
   // It prints each band once and in order, from buffers of the sizes that are reported.
   claim before press.deliver(band, _) {
-    band.number == press.deliver.calls.size
+    band.number == first_band + press.deliver.calls.size
       and (old self).has_band(name, band)
       and if (old self).buffer_sizes(name) returns sizes { press.has_buffers(band, sizes) }
   }
 
-  claim if succeeds { press.deliver.calls.size == @bundles[name].job.band_count }
-  claim if @bundles.has(name) {
+  claim if succeeds {
+    first_band + press.deliver.calls.size == @bundles[name].job.band_count
+  }
+
+  claim if @bundles.get(name) is some(found) and first_band <= found.job.band_count {
     succeeds or press.deliver failed _
   } else {
     fails and identical(self, old self)
@@ -108,9 +113,10 @@ pub fn Volume.stream<E>(edit self, name: Str, print: fn(Band) fails E) fails Ref
 
   proof finds_bundle(self, name)
   bundle = @bundles.get(name) else fail :no_such_bundle(name)
+  if first_band > bundle.job.band_count { fail :no_such_band(name) }
   sizes = @buffer_sizes(name)
   proof finds_bands(self, name)
-  press.sweep(edit @disk, bundle.job, bundle.layout, sizes, 0, print)
+  press.sweep(edit @disk, bundle.job, bundle.layout, sizes, first_band, print)
 }
 
 fn Volume.bundle(self, name: Str) -> read Bundle fails Refusal {

@@ -30,8 +30,9 @@ pub type Refusal =
   | no_such_bundle(Text)
   | bundle_exists(Text)
   | no_planes
-  // Holds the name of the bundle.
+  // Each of these holds the name of the bundle.
   | wrong_plane_count(Text)
+  | no_such_band(Text)
   // Each of these holds the name of the file that's at fault.
   | file_exists(Text)
   | in_a_bundle(Text)
@@ -50,6 +51,7 @@ Refusal is Shown {
       :bundle_exists(bundle) => "there's already a bundle named {bundle}"
       :no_planes => "a bundle needs at least one plane"
       :wrong_plane_count(bundle) => "the band doesn't have as many planes as {bundle}"
+      :no_such_band(bundle) => "{bundle} doesn't have that many bands"
       :file_exists(file) => "there's already a file named {file}"
       :in_a_bundle(file) => "{file} is in a bundle"
       :not_in_a_bundle(file) => "{file} isn't in a bundle"

@@ -53,6 +53,7 @@ test wording {
   :bundle_exists("page")       => "there's already a bundle named page"
   :no_planes                   => "a bundle needs at least one plane"
   :wrong_plane_count("page")   => "the band doesn't have as many planes as page"
+  :no_such_band("page")        => "page doesn't have that many bands"
   :file_exists("k")            => "there's already a file named k"
   :in_a_bundle("k")            => "k is in a bundle"
   :not_in_a_bundle("k")        => "k isn't in a bundle"
