@@ -4,7 +4,7 @@
 
 import random
 import weave { Address, Plane, Refusal, Volume }
-import ../samples { are_smallest, band_of_byte }
+import ../samples { are_smallest, band_of_byte, blocks_from }
 
 const file_names: List<Text> = ["c", "m", "y", "k", ""]
 
@@ -414,19 +414,46 @@ fn Shop.check_bundle(edit self, name: Str) {
     expect @blocks_on_disk(name).is_sorted_by(block => (block.first_need, block.plane))
   }
 
-  var printed = List.filled(files.size, List<u8>()), band_count = 0
-  @volume.reset_meter()
-  @volume.stream(name, band => {
-    expect band.number == band_count and band.plane_count() == files.size
-    band_count += 1
-    for plane in 0..band.plane_count() {
-      expect band.plane(plane).size == needs[plane][band.number]
-      printed[plane].extend(band.plane(plane))
-    }
-  })
+  @check_stream(name, 0)
+  expect @volume.meter().blocks_read == order.size
+  whole_seeks = @volume.meter().seeks
 
-  expect printed == files.map(file => file.bytes) and band_count == needs[0].size
-  expect @volume.meter().backward_seeks == 0 and @volume.meter().blocks_read == order.size
+  // This may be just past the last band, or one further.
+  @check_stream(name, 1 + @rng.below(needs[0].size + 1))
+  expect @volume.meter().seeks <= whole_seeks
+}
+
+fn Shop.check_stream(edit self, name: Str, first_band: Size) {
+  files = @bundles[name].files.map(file => @files[file])
+  needs = files.map(file => file.needs)
+  reasons: List<Refusal> = if first_band > needs[0].size { [:no_such_band(name)] } else { [] }
+  var printed = List.filled(files.size, List<u8>()), next = first_band
+  @volume.reset_meter()
+  before = @volume
+  is_done = @attempt(
+    reasons,
+    (edit volume) => volume.stream(name, band => {
+      expect band.number == next and band.plane_count() == files.size
+      next += 1
+      for plane in 0..band.plane_count() {
+        expect band.plane(plane).size == needs[plane][band.number]
+        printed[plane].extend(band.plane(plane))
+      }
+    }, first_band),
+  )
+
+  if not is_done { return }
+  expect next == needs[0].size
+  expect printed == files.map(file => copy file.bytes[file.needs[..first_band].sum()..])
+
+  meter = @volume.meter()
+  expect meter.backward_seeks == 0 and meter.blocks_written == 0
+  expect meter.blocks_read == needs.sum(each => blocks_from(@block_size, each, first_band).size)
+
+  // Only the head and the meter have changed.
+  var after = copy @volume
+  after.reset_meter()
+  expect after == before
 }
 
 fn Shop.check_fresh(edit self, name: Str) {
