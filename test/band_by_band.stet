@@ -1,6 +1,6 @@
 // Takes large jobs band by band, and checks what that costs the disk and how long it takes.
 
-import weave { Plane, Volume }
+import weave { Meter, Plane, Volume }
 
 // A large disk misses the processor's caches more often, and other programs may be running.
 const allowed_slowdown = 10
@@ -12,6 +12,7 @@ type Ahead = free_blocks | room | blanked_plane | other_files
 
 fn main() {
   take_a_page()
+  pick_up_a_page()
   fill_a_disk()
   for ahead in Ahead.all {
     (small, large) = (time_bands(ahead, 1000), time_bands(ahead, 1_000_000))
@@ -57,8 +58,32 @@ fn take_a_page() {
   check(moved == 0, "the replacement moved other planes")
 }
 
-fn ink_of(band: Int, plane: Int) -> List<u8> {
-  List.filled_by(40_000, at => u8((band + 60 * plane + at) % 251))
+fn pick_up_a_page() {
+  var volume = Volume(4096, 30_000)
+  volume.start_bundle("page", inks, spare_percent: 5)
+  for number in 0..600 {
+    band = List.filled_by(4, plane => ink_of(number, plane, 40_960))
+    volume.add_band("page", band.map(bytes => bytes[..]))
+  }
+
+  volume.reset_meter()
+  var next = 590
+  volume.stream("page", band => {
+    check(band.number == next, "a band is out of order")
+    for plane in 0..4 {
+      check(band.plane(plane) == ink_of(next, plane, 40_960), "a band has the wrong bytes")
+    }
+
+    next += 1
+  }, first_band: 590)
+
+  Console.print("The last 10 bands of 600: {volume.meter()}")
+  check(next == 600, "the stream ended early")
+  check(volume.meter() == Meter { blocks_read: 400 }, "the disk did more than read those bands")
+}
+
+fn ink_of(band: Int, plane: Int, size: Size = 40_000) -> List<u8> {
+  List.filled_by(size, at => u8((band + 60 * plane + at) % 251))
 }
 
 fn fill_a_disk() {

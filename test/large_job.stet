@@ -24,6 +24,7 @@ fn run(block_size: Int, band_count: Int) {
   timed("write", () => for number, plane in planes { volume.write(plane.file, inks[number]) })
   timed("weave", () => volume.weave("job", planes))
   timed("stream", () => volume.stream("job", _ => {}))
+  timed("last 10", () => volume.stream("job", _ => {}, first_band: band_count - 10))
   check(edit volume, planes, inks)
 
   // Black gets a tenth heavier over one stretch of the page, and then twice as heavy over another.
@@ -73,23 +74,28 @@ fn timed<E>(name: Str, work: fn() fails E) fails E {
 }
 
 fn check(edit volume: Volume, planes: [Plane], inks: [List<u8>]) {
+  check_stream(edit volume, planes, inks, 0)
+  check_stream(edit volume, planes, inks, planes[0].needs.size / 2 + 1)
+  for number, plane in planes {
+    if volume.read(plane.file) != inks[number] { panic("a file has the wrong bytes") }
+  }
+
+  Console.print("    buffers of {volume.buffer_sizes("job")}")
+}
+
+fn check_stream(edit volume: Volume, planes: [Plane], inks: [List<u8>], first_band: Size) {
   volume.reset_meter()
-  var offsets = List.filled(planes.size, 0)
+  var offsets = planes.map(plane => plane.needs[..first_band].sum())
   volume.stream("job", band => {
     for number, edit offset in offsets {
       end = offset + planes[number].needs[band.number]
       if band.plane(number) != inks[number][offset..end] { panic("a band has the wrong bytes") }
       offset = end
     }
-  })
+  }, first_band)
 
   if volume.meter().seeks > 0 { panic("the stream had to seek") }
-  for number, plane in planes {
-    if offsets[number] != inks[number].size { panic("the stream ended early") }
-    if volume.read(plane.file) != inks[number] { panic("a file has the wrong bytes") }
-  }
-
-  Console.print("    buffers of {volume.buffer_sizes("job")}")
+  if offsets != inks.map(ink => ink.size) { panic("the stream ended early") }
 }
 
 fn noise(edit rng: random.Rng, size: Size) -> List<u8> {
