@@ -109,7 +109,11 @@ pub fn Volume.stream<E>(edit self, name: Str, print: fn(Band) fails E, first_ban
   // The head only goes back to reach the start, which it doesn't have to if it's parked.
   claim @meter().backward_seeks
     <= (old self).meter().backward_seeks + Int(old @disk.head is not none)
+
+  // It writes nothing, changes no file and moves no block.
+  claim @meter().blocks_written == (old self).meter().blocks_written
   claim @keeps_files(old self) and identical(@bundles, old @bundles)
+  claim identical(@files, old @files) and identical(@space, old @space)
 
   proof finds_bundle(self, name)
   bundle = @bundles.get(name) else fail :no_such_bundle(name)

@@ -77,9 +77,12 @@ pub fn sweep<E>(
   // A whole stream begins with the first slot, even if that's a spare one.
   var buffers = empty_buffers(job, sizes, first_band)
   var slot: Size = if first_band == 0 { 0 } else { skip_unwanted(job, layout, edit buffers) }
+  spec start = slot
   for number in first_band..job.band_count {
-    invariant deliver.calls.size == number and has_swept(old disk, disk, layout, 0, slot)
+    invariant first_band + deliver.calls.size == number
+    invariant has_swept(old disk, disk, layout, start, slot)
     invariant are_filled(old disk, job, layout, sizes, buffers, slot)
+    invariant are_before_band(job, buffers, number, 0)
 
     slot = read_band(edit disk, job, layout, sizes, edit buffers, number, slot)
     deliver(Band { number, buffers }, print)
@@ -93,6 +96,7 @@ fn empty_buffers(job: Job, sizes: [Size], first_band: Size) -> List<Buffer> {
       and buffer.held == 0
       and buffer.band_size == 0
       and buffer.unread == job.planes[plane].file_size()
+      and buffer.unwanted == job.planes[plane].offsets[first_band]
   }
 
   List.filled_by(sizes.size, plane => {
@@ -106,7 +110,14 @@ fn empty_buffers(job: Job, sizes: [Size], first_band: Size) -> List<Buffer> {
 
 // Skips to the first slot that has to be read, without moving the head, and returns it.
 fn skip_unwanted(job: Job, layout: Layout, edit buffers: [Buffer]) -> Size {
+  proved require has_every_block(job, order_of(layout.pattern))
+  proved require have_skipped(job, layout, buffers, buffers, 0)
+  claim result <= layout.pattern.size and have_skipped(job, layout, old buffers, buffers, result)
+
   for slot, owner in layout.pattern {
+    invariant have_skipped(job, layout, old buffers, buffers, slot)
+
+    proof passes_slot(job, layout, slot)
     plane = owner else continue
     if buffers[plane].wants_next_block(job.block_size) { return slot }
     buffers[plane].skip_block(job.block_size)
@@ -228,10 +239,14 @@ fn Buffer.skip_block(edit self, block_size: BlockSize) {
 // Takes the wanted bytes of the file's next block. If it has none, the head glides over it.
 fn Buffer.load(edit self, edit disk: Disk, address: Address) {
   require address < disk.block_count
-  proved require @held + min(disk.block_size, @unread) <= @ring.size
-  claim @held - old @held == old @unread - @unread == min(disk.block_size, old @unread)
+  proved require @held + @next_block_size(disk.block_size) - @unwanted <= @ring.size
+
+  spec passed = min(old disk.block_size, old @unread)
+  spec skipped = min(passed, old @unwanted)
+  claim @unread == old @unread - passed and @unwanted == old @unwanted - skipped
+  claim @held == old @held + passed - skipped
   claim every at in 0..old @held { @byte(at) == (old self).byte(at) }
-  claim every at in old @held..@held { @byte(at) == disk.block(address)[at - old @held] }
+  claim every at in old @held..@held { @byte(at) == disk.block(address)[skipped + at - old @held] }
   claim disk.has_visited(old disk, address)
 
   if not @wants_next_block(disk.block_size) {

@@ -7,9 +7,9 @@ spec fn Buffer.byte(self, at: Int) -> u8 {
   @ring.get(if @start + at < @ring.size { @start + at } else { @start + at - @ring.size }) else 0
 }
 
-// Where in its file the oldest byte is.
+// Where in its file the oldest byte is, or the first that's wanted if it holds none.
 spec fn Buffer.offset(self, job: Job, plane: Int) -> Int {
-  job.planes[plane].file_size() - @unread - @held
+  job.planes[plane].file_size() - @unread + @unwanted - @held
 }
 
 spec fn Buffer.is_at_band(self, job: Job, plane: Int, band: Int) -> Bool {
@@ -31,7 +31,7 @@ spec fn read_before(job: Job, layout: Layout, slot: Int, plane: Int) -> Int {
   }
 }
 
-// Each buffer has the last bytes of its plane that were in the slots before `slot`.
+// Each buffer has the last wanted bytes of its plane that were in the slots before `slot`.
 spec fn are_filled(
   disk: Disk,
   job: Job,
@@ -43,9 +43,21 @@ spec fn are_filled(
   buffers.size == job.planes.size and every plane, buffer in buffers {
     buffer.ring.size == sizes[plane]
       and job.planes[plane].file_size() - buffer.unread == read_before(job, layout, slot, plane)
+      and (buffer.unwanted == 0 or buffer.held == 0)
       and every at in 0..buffer.held {
         buffer.byte(at) == disk.byte_at(layout.blocks_of(plane), buffer.offset(job, plane) + at)
       }
+  }
+}
+
+// The buffers hold nothing, and have only skipped unwanted blocks since they were as in `before`.
+spec fn have_skipped(job: Job, layout: Layout, before: [Buffer], now: [Buffer], slot: Int) -> Bool {
+  now.size == before.size == job.planes.size and every plane, buffer in now {
+    buffer.ring.size == before[plane].ring.size
+      and buffer.held == 0
+      and buffer.band_size == 0
+      and buffer.offset(job, plane) == before[plane].offset(job, plane)
+      and job.planes[plane].file_size() - buffer.unread == read_before(job, layout, slot, plane)
   }
 }
 
@@ -88,6 +100,28 @@ proof fn fits_band(job: Job, band: Int, plane: Int) {
   claim 0 <= offsets[band + 1] - offsets[band] <= least_held(job, band, plane)
 }
 
+// Whether a slot adds one block to what's been read of its plane, and nothing to the others.
+spec fn is_next_block(job: Job, layout: Layout, slot: Int) -> Bool {
+  (if layout.pattern[slot] is some(plane) { plane < job.planes.size })
+    and every plane, demand in job.planes {
+      read_before(job, layout, slot + 1, plane)
+        == if layout.pattern[slot] == plane {
+          min(read_before(job, layout, slot, plane) + job.block_size, demand.file_size())
+        } else {
+          read_before(job, layout, slot, plane)
+        }
+    }
+}
+
+proof fn passes_slot(job: Job, layout: Layout, slot: Int) {
+  require has_every_block(job, order_of(layout.pattern)), 0 <= slot < layout.pattern.size
+  claim is_next_block(job, layout, slot)
+
+  starts_order(layout.pattern, slot)
+  starts_order(layout.pattern, slot + 1)
+  finds_slot(layout.pattern, slot)
+}
+
 // While a band is waiting, there's another slot, and its block fits its buffer.
 proof fn fits_slot(job: Job, layout: Layout, sizes: [Size], slot: Int, band: Int, waiting: Int) {
   spec order = order_of(layout.pattern)
@@ -98,23 +132,13 @@ proof fn fits_slot(job: Job, layout: Layout, sizes: [Size], slot: Int, band: Int
     0 <= waiting < job.planes.size
   require read_before(job, layout, slot, waiting) < job.planes[waiting].offsets[band + 1]
 
-  claim slot < layout.pattern.size
-  claim every plane, demand in job.planes {
-    read_before(job, layout, slot + 1, plane)
-      == if layout.pattern[slot] == plane {
-        min(read_before(job, layout, slot, plane) + job.block_size, demand.file_size())
-      } else {
-        read_before(job, layout, slot, plane)
-      }
-  }
-
+  claim slot < layout.pattern.size and is_next_block(job, layout, slot)
   claim if layout.pattern[slot] is some(plane) {
-    plane < job.planes.size
-      and read_before(job, layout, slot + 1, plane) - job.planes[plane].offsets[band]
-        <= sizes[plane]
+    read_before(job, layout, slot + 1, plane) - job.planes[plane].offsets[band] <= sizes[plane]
   }
 
   prove slot < layout.pattern.size
+  passes_slot(job, layout, slot)
   starts_order(layout.pattern, slot)
   starts_order(layout.pattern, slot + 1)
   spec position = position_of(layout.pattern, slot)
