@@ -106,6 +106,12 @@ pub fn Volume.stream<E>(edit self, name: Str, print: fn(Band) fails E, first_ban
     fails and identical(self, old self)
   }
 
+  // It reads only the blocks that hold a byte of those bands, and none of them twice.
+  claim before Disk.read_block(address: address) {
+    (old self).is_wanted(name, first_band, address)
+      and every Disk.read_block(address: earlier) returned _ { earlier < address }
+  }
+
   // The head only goes back to reach the start, which it doesn't have to if it's parked.
   claim @meter().backward_seeks
     <= (old self).meter().backward_seeks + Int(old @disk.head is not none)
@@ -120,6 +126,7 @@ pub fn Volume.stream<E>(edit self, name: Str, print: fn(Band) fails E, first_ban
   if first_band > bundle.job.band_count { fail :no_such_band(name) }
   sizes = @buffer_sizes(name)
   proof finds_bands(self, name)
+  proof finds_wanted(self, name, first_band)
   press.sweep(edit @disk, bundle.job, bundle.layout, sizes, first_band, print)
 }
 

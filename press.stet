@@ -35,6 +35,17 @@ pub spec fn is_from(band: Band, disk: Disk, job: Job, layout: Layout) -> Bool {
     }
 }
 
+// Whether the block at this address holds a byte of `band`, or of a later one.
+pub spec fn is_wanted(job: Job, layout: Layout, band: Int, address: Address) -> Bool {
+  opaque
+
+  0 <= band <= job.band_count and any plane, demand in job.planes {
+    any at in demand.offsets[band]..demand.file_size() {
+      layout.blocks_of(plane).get(at / job.block_size) == address
+    }
+  }
+}
+
 // Whether a band is being printed from buffers of exactly these sizes.
 pub spec fn has_buffers(band: Band, sizes: [Size]) -> Bool {
   band.buffers.size == sizes.size
@@ -70,6 +81,12 @@ pub fn sweep<E>(
 
   claim if succeeds { first_band + deliver.calls.size == job.band_count } else { deliver failed _ }
 
+  // It reads only the blocks that those bands need, each once.
+  claim before Disk.read_block(address: address) {
+    is_wanted(job, layout, first_band, address)
+      and every Disk.read_block(address: earlier) returned _ { earlier < address }
+  }
+
   // The head only goes back to reach the first slot.
   claim disk.meter.backward_seeks
     <= old disk.meter.backward_seeks + backward_seeks_to(old disk, layout, 0)
@@ -83,7 +100,11 @@ pub fn sweep<E>(
     invariant has_swept(old disk, disk, layout, start, slot)
     invariant are_filled(old disk, job, layout, sizes, buffers, slot)
     invariant are_before_band(job, buffers, number, 0)
+    invariant every Disk.read_block(address: earlier) returned _ {
+      is_before(layout, earlier, slot)
+    }
 
+    proof stays_wanted(job, layout, first_band, number)
     slot = read_band(edit disk, job, layout, sizes, edit buffers, number, slot)
     deliver(Band { number, buffers }, print)
   }
@@ -143,6 +164,13 @@ fn read_band(
   proved require are_filled(disk, job, layout, sizes, buffers, start),
     are_before_band(job, buffers, number, 0)
   claim has_swept(old disk, disk, layout, start, result)
+  claim before Disk.read_block(address: address) {
+    is_wanted(job, layout, number, address)
+      and not is_before(layout, address, start)
+      and every Disk.read_block(address: earlier) returned _ { earlier < address }
+  }
+
+  claim every Disk.read_block(address: address) returned _ { is_before(layout, address, result) }
   claim are_filled(disk, job, layout, sizes, buffers, result)
     and are_ready(job, buffers, number, buffers.size)
 
@@ -159,17 +187,25 @@ fn read_band(
     invariant has_swept(old disk, disk, layout, start, slot)
     invariant are_filled(old disk, job, layout, sizes, buffers, slot)
     invariant are_ready(job, buffers, number, waiting)
+    invariant every Disk.read_block(address: earlier) returned _ {
+      is_before(layout, earlier, slot)
+    }
 
     while buffers[waiting].held < buffers[waiting].band_size {
       invariant has_swept(old disk, disk, layout, start, slot)
       invariant are_filled(old disk, job, layout, sizes, buffers, slot)
       invariant are_ready(job, buffers, number, waiting)
+      invariant every Disk.read_block(address: earlier) returned _ {
+        is_before(layout, earlier, slot)
+      }
+
       decreases layout.pattern.size - slot
 
       proof fits_slot(job, layout, sizes, slot, number, waiting)
       match layout.pattern[slot] {
         some(plane) => {
           proof reads_slot(old disk, job, layout, slot, plane)
+          proof finds_wanted(job, layout, slot, plane, number)
           buffers[plane].load(edit disk, layout.addresses[slot])
         }
         none => disk.pass_block(layout.addresses[slot])
@@ -248,6 +284,9 @@ fn Buffer.load(edit self, edit disk: Disk, address: Address) {
   claim every at in 0..old @held { @byte(at) == (old self).byte(at) }
   claim every at in old @held..@held { @byte(at) == disk.block(address)[skipped + at - old @held] }
   claim disk.has_visited(old disk, address)
+  claim Disk.read_block.calls.size <= 1
+  claim before Disk.read_block(address: block) { block == address and skipped < passed }
+  claim every Disk.read_block(address: block) returned _ { block == address }
 
   if not @wants_next_block(disk.block_size) {
     @skip_block(disk.block_size)

@@ -296,3 +296,14 @@ spec fn Volume.has_band(self, name: Text, band: Band) -> Bool {
         and band.plane(plane) == bytes[demand.offsets[band.number]..demand.offsets[band.number + 1]]
     }
 }
+
+// Whether the block at this address holds a byte of one of a bundle's bands from `first_band` on.
+spec fn Volume.is_wanted(self, name: Text, first_band: Size, address: Address) -> Bool {
+  @bundles.get(name) is some(bundle)
+    and first_band <= bundle.job.band_count
+    and any plane, demand in bundle.job.planes {
+      any at in demand.offsets[first_band]..demand.file_size() {
+        @blocks_of_plane(bundle, plane).get(at / @block_size()) == address
+      }
+    }
+}

@@ -162,3 +162,34 @@ proof fn reads_slot(disk: Disk, job: Job, layout: Layout, slot: Int, plane: Plan
   starts_order(layout.pattern, slot)
   finds_bytes(disk, layout.blocks_of(plane), blocks_in(order_of(layout.pattern[..slot]), plane))
 }
+
+// Whether an address is no later than that of the slot before this one.
+spec fn is_before(layout: Layout, address: Address, slot: Int) -> Bool {
+  0 < slot <= layout.addresses.size and address <= layout.addresses[slot - 1]
+}
+
+// A slot is wanted if its bytes go past the start of the band.
+proof fn finds_wanted(job: Job, layout: Layout, slot: Int, plane: PlaneNumber, band: Int) {
+  require 0 <= slot < layout.pattern.size, layout.pattern[slot] == plane
+  require plane < job.planes.size, 0 <= band < job.band_count
+
+  spec start = read_before(job, layout, slot, plane)
+  spec at = max(start, job.planes[plane].offsets[band])
+  claim if at < min(start + job.block_size, job.planes[plane].file_size()) {
+    is_wanted(job, layout, band, layout.addresses[slot])
+  }
+
+  finds_block(layout, slot, plane)
+  starts_order(layout.pattern, slot)
+  if at < min(start + job.block_size, job.planes[plane].file_size()) {
+    prove at / job.block_size == blocks_in(order_of(layout.pattern[..slot]), plane)
+    prove layout.blocks_of(plane).get(at / job.block_size) == layout.addresses[slot]
+  }
+}
+
+proof fn stays_wanted(job: Job, layout: Layout, first_band: Int, band: Int) {
+  require 0 <= first_band <= band <= job.band_count
+  claim every address: Address {
+    if is_wanted(job, layout, band, address) { is_wanted(job, layout, first_band, address) }
+  }
+}

@@ -489,3 +489,20 @@ proof fn finds_bands(volume: Volume, name: Text) {
     if press.is_from(band, volume.disk, bundle.job, bundle.layout) { volume.has_band(name, band) }
   }
 }
+
+// A block that's wanted of a bundle's layout is wanted of its files.
+proof fn finds_wanted(volume: Volume, name: Text, first_band: Size) {
+  require volume.bundles.has(name)
+
+  spec bundle = volume.bundles[name]
+  claim every address: Address {
+    if press.is_wanted(bundle.job, bundle.layout, first_band, address) {
+      volume.is_wanted(name, first_band, address)
+    }
+  }
+
+  finds_bundle(volume, name)
+  prove every plane in 0..bundle.job.planes.size {
+    volume.blocks_of_plane(bundle, plane) == bundle.layout.blocks_of(plane)
+  }
+}
