@@ -136,6 +136,7 @@ fn skip_unwanted(job: Job, layout: Layout, edit buffers: [Buffer]) -> Size {
   claim result <= layout.pattern.size and have_skipped(job, layout, old buffers, buffers, result)
 
   for slot, owner in layout.pattern {
+    // Skipping a block never changes which byte its buffer is waiting for.
     invariant have_skipped(job, layout, old buffers, buffers, slot)
 
     proof passes_slot(job, layout, slot)

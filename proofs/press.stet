@@ -117,9 +117,7 @@ proof fn passes_slot(job: Job, layout: Layout, slot: Int) {
   require has_every_block(job, order_of(layout.pattern)), 0 <= slot < layout.pattern.size
   claim is_next_block(job, layout, slot)
 
-  starts_order(layout.pattern, slot)
   starts_order(layout.pattern, slot + 1)
-  finds_slot(layout.pattern, slot)
 }
 
 // While a band is waiting, there's another slot, and its block fits its buffer.
@@ -137,9 +135,7 @@ proof fn fits_slot(job: Job, layout: Layout, sizes: [Size], slot: Int, band: Int
     read_before(job, layout, slot + 1, plane) - job.planes[plane].offsets[band] <= sizes[plane]
   }
 
-  prove slot < layout.pattern.size
   passes_slot(job, layout, slot)
-  starts_order(layout.pattern, slot)
   starts_order(layout.pattern, slot + 1)
   spec position = position_of(layout.pattern, slot)
   prove not is_ready(job, order, position, band)
@@ -183,7 +179,6 @@ proof fn finds_wanted(job: Job, layout: Layout, slot: Int, plane: PlaneNumber, b
   starts_order(layout.pattern, slot)
   if at < min(start + job.block_size, job.planes[plane].file_size()) {
     prove at / job.block_size == blocks_in(order_of(layout.pattern[..slot]), plane)
-    prove layout.blocks_of(plane).get(at / job.block_size) == layout.addresses[slot]
   }
 }
 
