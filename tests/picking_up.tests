@@ -127,3 +127,40 @@ test "a job can be picked up between two of its bands" {
   expect bands_from(edit volume, 2) == ["2: blue,soot"]
   expect volume.meter() == Meter { blocks_read: 2 }
 }
+
+// Streams the page from a reset of the meter, and returns what that cost.
+fn cost_from(edit volume: Volume, first_band: Size) -> Meter {
+  volume.reset_meter()
+  volume.stream("page", _ => {}, first_band)
+  volume.meter()
+}
+
+test "a stream that's picked up seeks only to the pieces where it reads" {
+  var volume = Volume(4, 20)
+  volume.start_bundle("page", ["c", "k"], spare_percent: 0)
+  volume.start_bundle("two", ["x"], spare_percent: 0)
+  for black in ["ki", "", "", "nk"] {
+    volume.add_band("page", ["cyan", black])
+    volume.add_band("two", ["1234"])
+  }
+
+  expect volume.addresses_of("c") == [0, 3, 5, 7] and volume.addresses_of("k") == [1]
+  (first_band, blocks_read, seeks) = each((3, 2, 1), (2, 3, 2), (1, 4, 3), (0, 5, 3))
+  expect cost_from(edit volume, first_band) == Meter { blocks_read, seeks }
+}
+
+test "the last bands of a long job in 600 pieces take a seek each" {
+  var volume = Volume(4096, 60_000)
+  volume.start_bundle("page", ["c", "m", "y", "k"])
+  volume.start_bundle("two", ["x"])
+  ink = List.filled(40_960, u8(0))
+  for band in 0..600 {
+    black = ink[..if band == 0 or band == 599 { 100 } else { 0 }]
+    volume.add_band("page", [ink[..], ink[..], ink[..], black])
+    volume.add_band("two", [ink[..]])
+  }
+
+  expect cost_from(edit volume, 599) == Meter { blocks_read: 31, seeks: 1 }
+  expect cost_from(edit volume, 590) == Meter { blocks_read: 301, seeks: 10 }
+  expect cost_from(edit volume, 0) == Meter { blocks_read: 18_001, seeks: 599 }
+}
