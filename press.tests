@@ -43,3 +43,38 @@ test "any order streams exactly through its smallest buffers, from any band" (
     }
   }
 }
+
+test "a stream seeks once to each piece where it reads, and to no other" (
+  size: SmallBlockSize,
+  bands: List<SmallBand>,
+  seed: u8,
+) {
+  needs = needs_of(bands)
+  job = job_of(size, needs)
+  var order = fresh_order(job), rng = random.new(seed)
+  if each(false, true) { rng.shuffle(edit order) }
+
+  // A block that isn't the bundle's lies between each piece and the next.
+  var addresses = List<Size>(), piece_of = Map<Size, Int>(), piece = 0
+  for slot in 0..order.size * 3 / 2 {
+    piece += Int(rng.below(2) == 0)
+    addresses.push(slot + piece)
+    piece_of[slot + piece] = piece
+  }
+
+  layout = Layout.spread(order, addresses)
+  blocks = layout.blocks_by_plane(3)
+  var disk = Disk(size, 2 * addresses.size)
+  for first_band in 0..=bands.size {
+    var pieces = Set<Int>()
+    for plane in 0..3 {
+      for index in blocks_from(size, needs[plane], first_band) {
+        pieces.add(piece_of[blocks[plane][index]])
+      }
+    }
+
+    disk.reset_meter()
+    sweep(edit disk, job, layout, smallest_buffers(job, order), first_band, _ => {})
+    expect disk.meter.seeks == max(pieces.size - 1, 0)
+  }
+}

@@ -449,11 +449,36 @@ fn Shop.check_stream(edit self, name: Str, first_band: Size) {
   meter = @volume.meter()
   expect meter.backward_seeks == 0 and meter.blocks_written == 0
   expect meter.blocks_read == needs.sum(each => blocks_from(@block_size, each, first_band).size)
+  expect meter.seeks == @seeks_needed(name, first_band)
 
   // Only the head and the meter have changed.
   var after = copy @volume
   after.reset_meter()
   expect after == before
+}
+
+// A stream needs a seek for each piece of its bundle in which it reads a block, apart from the one
+// where its head starts. In a whole stream, that's the first, whether or not it reads there.
+fn Shop.seeks_needed(self, name: Str, first_band: Size) -> Int {
+  var ended = copy @volume, wanted = List<Address>()
+  ended.unbundle(name)
+  for file in @bundles[name].files {
+    addresses = ended.addresses_of(file)
+    for index in blocks_from(@block_size, @files[file].needs, first_band) {
+      wanted.push(addresses[index])
+    }
+
+    ended.remove(file)
+  }
+
+  if wanted.is_empty() { return 0 }
+  free = Set.of(@free_addresses(@volume))
+  slots = @free_addresses(ended).filter(at => not free.has(at))
+  if first_band == 0 { wanted.push(slots[0]) }
+
+  // Within a piece, the address and the slot's number go up together.
+  pieces = wanted.map(at => at - (slots.find(at) else panic("a bundle has its files' blocks")))
+  Set.of(pieces).size - 1
 }
 
 fn Shop.check_fresh(edit self, name: Str) {
