@@ -14,6 +14,7 @@ None.
 8. Adding a band moves nothing while the blocks further along can hold it, and never disturbs a file outside the bundle.
 9. A stream that begins with a band hands over just what a whole stream would from that band on, byte for byte, through the same buffers.
 10. Picking a stream up changes no file and moves no block. It reads only the blocks that hold a byte of its bands, each once.
+11. Once it has started, a stream seeks only to a piece of its bundle where it reads a block, and once for each.
 
 ## Other rules
 - A buffer takes whole blocks, except that a file's last block counts only for the bytes that it has. A band's bytes are freed when it's printed, and the press reads nothing while it prints.
@@ -27,7 +28,7 @@ None.
 - A stream is refused, in this order, if there's no such bundle, or if it's to begin later than just past the last band.
 - In a replacement, a slot that several planes could take goes to the block that's due first.
 - A bundle that outgrows its spare blocks in a replacement, with another file just after it, is moved whole, so that it needs no seek.
-- In a stream, the head glides over spare blocks and those that only earlier bands need, however many, which counts as neither a read nor a seek. It still seeks from each piece of a split bundle to the next.
+- In a stream, the head glides over spare blocks and those that only earlier bands need, however many, which counts as neither a read nor a seek. It glides only within the piece where it already is.
 - Starting a bundle is refused, in this order, if the bundle exists, no file is named, a file is named twice or already exists, or too few blocks are free for the room. The room is chosen as a weave chooses its blocks.
 - A band is refused, in this order, if there's no such bundle, the number of planes is wrong, or the free blocks and all the bundle's empty ones are too few.
 - A band's bytes first fill each plane's last block. Its new blocks go after the bundle's last filled one, in the planes' order: into the bundle's own empty blocks, and then into the nearest free ones beyond those. A bundle with no blocks looks from the disk's start.

@@ -87,6 +87,11 @@ pub fn sweep<E>(
       and every Disk.read_block(address: earlier) returned _ { earlier < address }
   }
 
+  // The head only seeks to a slot that it doesn't read as it goes to the first.
+  claim before Disk.pass_block(self: drive, address: address) {
+    drive.head == address or address == layout.addresses.first()
+  }
+
   // The head only goes back to reach the first slot.
   claim disk.meter.backward_seeks
     <= old disk.meter.backward_seeks + backward_seeks_to(old disk, layout, 0)
@@ -172,6 +177,10 @@ fn read_band(
   }
 
   claim every Disk.read_block(address: address) returned _ { is_before(layout, address, result) }
+  claim before Disk.pass_block(self: drive, address: address) {
+    drive.head == address or address == layout.addresses.first()
+  }
+
   claim are_filled(disk, job, layout, sizes, buffers, result)
     and are_ready(job, buffers, number, buffers.size)
 
@@ -209,7 +218,8 @@ fn read_band(
           proof finds_wanted(job, layout, slot, plane, number)
           buffers[plane].load(edit disk, layout.addresses[slot])
         }
-        none => disk.pass_block(layout.addresses[slot])
+        none if slot == 0 => disk.pass_block(layout.addresses[slot])
+        none => glide(edit disk, layout.addresses[slot])
       }
 
       slot += 1
@@ -217,6 +227,14 @@ fn read_band(
   }
 
   slot
+}
+
+// Lets a block that isn't wanted go by, if it's the next under the head. Otherwise it's in another
+// piece of the bundle, and the head waits until it has a block there to read.
+fn glide(edit disk: Disk, address: Address) {
+  require address < disk.block_count
+
+  if disk.head == address { disk.pass_block(address) }
 }
 
 // Every band goes through here, so that a claim can say which bands are printed.
@@ -284,14 +302,15 @@ fn Buffer.load(edit self, edit disk: Disk, address: Address) {
   claim @held == old @held + passed - skipped
   claim every at in 0..old @held { @byte(at) == (old self).byte(at) }
   claim every at in old @held..@held { @byte(at) == disk.block(address)[skipped + at - old @held] }
-  claim disk.has_visited(old disk, address)
+  claim disk.has_visited(old disk, address) or identical(disk, old disk)
+  claim before Disk.pass_block(self: drive, address: block) { drive.head == block }
   claim Disk.read_block.calls.size <= 1
   claim before Disk.read_block(address: block) { block == address and skipped < passed }
   claim every Disk.read_block(address: block) returned _ { block == address }
 
   if not @wants_next_block(disk.block_size) {
     @skip_block(disk.block_size)
-    return disk.pass_block(address)
+    return glide(edit disk, address)
   }
 
   offset = @unwanted

@@ -81,16 +81,16 @@ spec fn are_before_band(job: Job, buffers: [Buffer], band: Int, planes_done: Int
   }
 }
 
-// The head has gone to slot `start`, and then forward over those before `end`.
+// The head hasn't moved, or it has gone to a slot from `start` on, and then forward over some of
+// those before `end`.
 spec fn has_swept(before: Disk, now: Disk, layout: Layout, start: Int, end: Int) -> Bool {
   0 <= start <= end <= layout.addresses.size
-    and if start == end {
-      now.head == before.head and now.meter.backward_seeks == before.meter.backward_seeks
-    } else {
-      now.head == layout.addresses[end - 1] + 1
+    and ((now.head == before.head and now.meter.backward_seeks == before.meter.backward_seeks)
+      or (start < end
+        and now.head is some(head)
+        and head <= layout.addresses[end - 1] + 1
         and now.meter.backward_seeks
-          == before.meter.backward_seeks + backward_seeks_to(before, layout, start)
-    }
+          <= before.meter.backward_seeks + backward_seeks_to(before, layout, start)))
 }
 
 proof fn fits_band(job: Job, band: Int, plane: Int) {
