@@ -2,15 +2,7 @@
 
 import weave { Plane, Volume }
 import ../samples { SmallBand, SmallBlockSize, needs_of }
-import ./shop { picture, streamed }
-
-// Streams a bundle from a reset of the meter, and counts its seeks, which have to be forward.
-fn seeks_to_stream(edit volume: Volume, name: Str) -> Int {
-  volume.reset_meter()
-  volume.stream(name, _ => {})
-  expect volume.meter().backward_seeks == 0
-  volume.meter().seeks
-}
+import ./shop { picture, seeks_to_stream, streamed }
 
 test "a bundle starts with empty files and no bands" {
   var volume = Volume(4, 20)

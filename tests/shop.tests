@@ -38,6 +38,19 @@ pub fn streamed(edit volume: Volume, name: Str) -> List<Text> {
   texts
 }
 
+// Streams a bundle from a reset of the meter, and counts its seeks, which have to be forward.
+pub fn seeks_to_stream(edit volume: Volume, name: Str) -> Int {
+  volume.reset_meter()
+  volume.stream(name, _ => {})
+  expect volume.meter().backward_seeks == 0
+  volume.meter().seeks
+}
+
 pub fn replace_with(edit volume: Volume, text: Str, headroom: Size = 4) -> Size {
   volume.replace_plane(plane_of(text), text.replace("|", ""), headroom)
+}
+
+// Replaces a plane by solid ink.
+pub fn replace_ink(edit volume: Volume, plane: Plane, headroom: Size = 4) -> Size {
+  volume.replace_plane(plane, List.filled(plane.needs.sum(), u8(0xff)), headroom)
 }
