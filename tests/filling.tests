@@ -1,8 +1,8 @@
 // Fills a disk band by band, and checks that a bundle seldom has to move.
 
 import random
-import weave { Volume }
-import ./shop { picture }
+import weave { Plane, Volume }
+import ./shop { picture, replace_ink }
 
 test "a job with a spare block after every other fills the disk in a few moves" {
   set_time_limit(120s)
@@ -53,4 +53,43 @@ test "jobs seldom move as they fill a disk that's in pieces" (seed: u32) {
   }
 
   expect moves <= 15 * jobs.size
+}
+
+test "bands seldom move a job that's corrected after every hundredth" {
+  set_time_limit(120s)
+  (band_count, last_but_one, last) = each((20_000, 4, 4), (20_000, 3, 5), (19_800, 4, 8))
+  var volume = Volume(4, 20_000), cyan = Plane { file: "c", needs: [] }, moves = 0
+  volume.start_bundle("page", ["c"], spare_percent: 100)
+  for count in 1..=band_count {
+    moves += Int(volume.add_band("page", ["1234"]) > 0)
+    cyan.needs.push(4)
+    if count % 100 == 0 {
+      cyan.needs[count - 2] = last_but_one
+      cyan.needs[count - 1] = last
+      _ = replace_ink(edit volume, cyan)
+    }
+  }
+
+  expect moves <= 40
+}
+
+// Fills a disk with 750 bands, and replaces black after each from `first_corrected` on. Returns how
+// many bands moved anything.
+fn moves_in_large_job(first_corrected: Size) -> Int {
+  var volume = Volume(4096, 30_000), moves = 0
+  ink = List.filled(40_960, u8(0))
+  volume.start_bundle("page", ["c", "m", "y", "k"])
+  for band in 0..750 {
+    moves += Int(volume.add_band("page", [ink[..], ink[..], ink[..], ink[..]]) > 0)
+    if band >= first_corrected {
+      _ = replace_ink(edit volume, Plane { file: "k", needs: List.filled(band + 1, ink.size) })
+    }
+  }
+
+  moves
+}
+
+test "corrections with the same needs make no more bands move a large job" {
+  set_time_limit(120s)
+  expect moves_in_large_job(700) == moves_in_large_job(750)
 }
