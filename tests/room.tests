@@ -2,7 +2,7 @@
 
 import random
 import weave { Plane, Volume }
-import ./shop { picture, replace_with, streamed }
+import ./shop { picture, replace_with, seeks_to_stream, streamed }
 
 test "a replacement with the same needs leaves the room for the bands to come" {
   var volume = Volume(4, 20)
@@ -17,6 +17,25 @@ test "a replacement with the same needs leaves the room for the bands to come" {
   volume.reset_meter()
   expect streamed(edit volume, "page") == ["cyan|cyan|cyan|cyan", "kohl|soot|dark|dark"]
   expect volume.meter().seeks == 0
+}
+
+test "a plane that needs no new block takes none of the room, even for spare ones" {
+  block_count = each(20, 9)
+  var volume = Volume(4, block_count)
+  volume.start_bundle("page", ["c", "k"], room: 8)
+  volume.write("x", "1234")
+  for _ in 0..2 { volume.add_band("page", ["cyan", "dark"]) }
+
+  expect replace_with(edit volume, each("kohl|soot", "koh|lsoot")) == 0
+  for _ in 0..2 { expect volume.add_band("page", ["cyan", "dark"]) == 0 }
+  expect picture(volume) == "ckckckckx" and seeks_to_stream(edit volume, "page") == 0
+}
+
+test "a plane that needs no new block takes no free one" {
+  var volume = Volume(4, 20)
+  volume.start_bundle("page", ["c", "k"])
+  for _ in 0..2 { volume.add_band("page", ["cyan", "dark"]) }
+  expect replace_with(edit volume, "kohl|soot") == 0 and volume.free_blocks() == 16
 }
 
 test "a blank page that's given ink begins in its room" {
