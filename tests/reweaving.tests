@@ -1,5 +1,5 @@
 import weave { Plane, Volume }
-import ./shop { picture, plane_of, replace_with, streamed, write_planes }
+import ./shop { picture, plane_of, replace_with, seeks_to_stream, streamed, write_planes }
 
 fn woven(block_count: Size, spare_percent: Int) -> Volume {
   var volume = Volume(1, block_count)
@@ -36,6 +36,53 @@ test "a bundle that's hemmed in is woven afresh where there's room" {
   expect replace_with(edit volume, "k|AA|B|C") == 4
   expect picture(volume) == "........xckckkckck" and volume.free_blocks() == 10
   expect streamed(edit volume, "page") == ["c|1|2|3", "k|AA|B|C"]
+}
+
+// The move leaves the bundle a spare block beyond x.
+test "a plane that fits its old blocks doesn't cross another file" {
+  var volume = Volume(1, 11)
+  for (file, text) in [("a", "123"), ("x", "1"), ("b", "1234"), ("y", "1")] {
+    volume.write(file, text)
+  }
+
+  volume.start_bundle("page", ["k"])
+  volume.add_band("page", ["AB"])
+  for file in ["a", "b"] { volume.remove(file) }
+  volume.add_band("page", ["C"])
+  expect picture(volume) == "kkkx....y"
+
+  volume.replace_plane(Plane { file: "k", needs: each([2, 1], [1, 2]) }, "abc")
+  expect picture(volume) == "kkkx....y" and seeks_to_stream(edit volume, "page") == 0
+}
+
+// Takes bands of black, with another file after each but the last.
+fn in_pieces(bands: [Str]) -> Volume {
+  var volume = Volume(1, 20)
+  volume.start_bundle("page", ["k"], spare_percent: 0)
+  for number, ink in bands {
+    if number > 0 { volume.write("x{number}", "x") }
+    volume.add_band("page", [ink])
+  }
+
+  volume
+}
+
+test "a plane that needs no more blocks stays out of an empty piece of its bundle" {
+  var volume = in_pieces(["kA", "B", "CDE"])
+  _ = replace_with(edit volume, "kA||CDE")
+  expect picture(volume) == "kkx.xkkk" and seeks_to_stream(edit volume, "page") == 1
+
+  (text, expected) = each(("kAB||DE", "kkx.xkkk"), ("kAB||D", "kkx.xkk"))
+  _ = replace_with(edit volume, text)
+  expect picture(volume) == expected and seeks_to_stream(edit volume, "page") == 1
+}
+
+test "a plane that grows takes an earlier spare block rather than one beyond another file" {
+  var volume = in_pieces(["kA", "BC", "D"])
+  _ = replace_with(edit volume, "k|BC|")
+  expect picture(volume) == "k.xkkx"
+  _ = replace_with(edit volume, "k|BC|D")
+  expect picture(volume) == "kkxkkx" and seeks_to_stream(edit volume, "page") == 1
 }
 
 test "a fresh weave undoes the drift, and frees what a shrunken plane left" {
