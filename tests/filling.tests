@@ -93,3 +93,29 @@ test "corrections with the same needs make no more bands move a large job" {
   set_time_limit(120s)
   expect moves_in_large_job(700) == moves_in_large_job(750)
 }
+
+// Fills a disk with a job of random bands, and returns how many of them moved anything. After every
+// tenth, it may correct black in one band, which is often the last.
+fn moves_to_fill(seed: u32, spare_percent: Int, is_corrected: Bool) -> Int {
+  var rng = random.new(seed), volume = Volume(4, 1000), moves = 0
+  var black = Plane { file: "k", needs: [] }
+  volume.start_bundle("page", ["c", "k"], spare_percent: spare_percent)
+  loop {
+    (c, k) = ("c".repeat(rng.below(4)), "k".repeat(rng.below(6)))
+    moved = volume.add_band("page", [c, k]) catch :disk_full(_) { return moves }
+    moves += Int(moved > 0)
+    black.needs.push(k.size)
+
+    band = if rng.below(2) == 0 { black.needs.size - 1 } else { rng.below(black.needs.size) }
+    need = rng.below(7)
+    if is_corrected and black.needs.size % 10 == 0 {
+      black.needs[band] = need
+      _ = replace_ink(edit volume, black) catch :disk_full(_) { return moves }
+    }
+  }
+}
+
+test "small corrections make hardly any more bands move a job that fills the disk" (seed: u32) {
+  spare_percent = [0, 5, 30, 100][seed % 4]
+  expect moves_to_fill(seed, spare_percent, true) <= moves_to_fill(seed, spare_percent, false) + 3
+}

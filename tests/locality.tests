@@ -2,6 +2,7 @@
 
 import random
 import weave { Plane, Volume }
+import ./shop { replace_ink }
 
 const block_size = 16
 const band_count = 300
@@ -10,14 +11,16 @@ const band_count = 300
 const slots_per_spare = 21
 
 // Weaves four planes at random rates, which are steady or not. The bundle starts at block 0, and
-// can't grow.
-fn long_page(edit rng: random.Rng) -> (Volume, List<Plane>) {
+// can't grow. If it has text, the first three planes are blank for most of the way.
+fn long_page(edit rng: random.Rng, has_text: Bool = false) -> (Volume, List<Plane>) {
   var volume = Volume(block_size, band_count * 40), planes = List<Plane>()
   is_steady = rng.below(2) == 0
+  text_start = if has_text { rng.below(100) } else { 0 }
   for file in ["c", "m", "y", "k"] {
     rate = 5 + rng.below(50)
-    needs =
+    var needs =
       List.filled_by(band_count, _ => Size(if is_steady { rate } else { rng.below(2 * rate) }))
+    if has_text and file != "k" { needs[text_start..text_start + 200].fill(0) }
     planes.push(Plane { file, needs })
     volume.write(file, List.filled(needs.sum(), u8(0)))
   }
@@ -65,6 +68,39 @@ test "an edit disturbs no more of the bundle than it takes to find spare blocks"
   for address in disturbed_by(edit volume, plane, headroom) {
     expect address_of_band(planes, first) - reach <= address <= address_of_band(planes, end) + reach
   }
+}
+
+// Counts the spare blocks before each address of the bundle.
+fn spares_before(volume: Volume) -> List<Int> {
+  filled = Set.of(volume.files_of("page").flat_map(file => volume.addresses_of(file)))
+  var counts: List<Int> = [0]
+  for address in 0..volume.addresses_of("x")[0] {
+    counts.push(counts[address] + Int(not filled.has(address)))
+  }
+
+  counts
+}
+
+// The next edit is local only if it finds spare blocks near it, wherever it is.
+test "after small corrections, the spare blocks are still spread, and an edit is local" (
+  seed: u32,
+) {
+  var rng = random.new(seed)
+  var (volume, planes) = long_page(edit rng, has_text: rng.below(4) > 0)
+
+  // Each of these changes a band by a block at most, and many change nothing.
+  for _ in 0..4 {
+    edit plane = planes[max(rng.below(4), rng.below(4))]
+    edit need = plane.needs[rng.below(band_count)]
+    need = max(need + rng.below(2) * (rng.below(2 * block_size + 1) - block_size), 0)
+    before = spares_before(volume)
+    _ = replace_ink(edit volume, plane)
+    for address, count in spares_before(volume) { expect (count - before[address]).abs() <= 2 }
+  }
+
+  var plane = copy planes[rng.below(4)]
+  plane.needs[rng.below(band_count)] += 3 * block_size
+  expect disturbed_by(edit volume, plane, 1).size <= (4 + 3 + 1) * slots_per_spare
 }
 
 test "a plane that shrinks moves no other" (seed: u32) {
