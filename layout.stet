@@ -51,6 +51,11 @@ pub spec fn Layout.keeps_blocks(self, before: Layout) -> Bool {
     and every plane: PlaneNumber { @blocks_of(plane) == before.blocks_of(plane) }
 }
 
+// Whether it has the same slots as `before`, and the same ones of them are room.
+pub spec fn Layout.keeps_slots(self, before: Layout) -> Bool {
+  @addresses == before.addresses and @room_start == before.room_start
+}
+
 // Puts the blocks of `order` at these addresses, and spreads the slots left over evenly among them.
 pub fn Layout.spread(order: [PlaneNumber], take addresses: List<Address>) -> Layout {
   require order.size <= addresses.size <= 2 * order.size

@@ -22,6 +22,15 @@ pub fn Volume.replace_plane(
       and @keeps_other_bundles(old self, owner)
   }
 
+  // A plane that needs no more blocks than it had takes no free block, and none of the room.
+  claim if succeeds
+      and (old @files).get(plane.file) is some(was)
+      and was.bundle is some(owner)
+      and bytes.size.ceil_div(@block_size()) <= was.blocks.size {
+    @free_blocks() == (old self).free_blocks()
+      and @bundles[owner].layout.keeps_slots((old @bundles)[owner].layout)
+  }
+
   proof finds_file(self, plane.file)
   name = @file(plane.file).bundle else fail :not_in_a_bundle(plane.file)
   proof finds_bundle(self, name)

@@ -231,6 +231,7 @@ fn Shop.replace(edit self, name: Str) {
   })
 
   if not is_done { return }
+  gained = @blocks_for(file.bytes) - @blocks_for(@files[name].bytes)
   @files[name] = file
   bundle = file.bundle else panic("only a file in a bundle can be replaced")
   @bundles[bundle].headroom = headroom
@@ -243,6 +244,7 @@ fn Shop.replace(edit self, name: Str) {
   slots_before = @bundles[bundle].slots
   @count_slots(bundle)
   expect slots_before <= @bundles[bundle].slots <= max(slots_before, @share_of_slots(bundle))
+  if gained <= 0 { expect @free_addresses(@volume) == @free_addresses(before) }
 
   var fresh = copy @volume
   fresh.reweave(bundle)
