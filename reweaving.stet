@@ -31,6 +31,14 @@ pub fn Volume.replace_plane(
       and @bundles[owner].layout.keeps_slots((old @bundles)[owner].layout)
   }
 
+  // With the same needs, every block stays where it is, unless a buffer is over the headroom.
+  claim if succeeds
+      and (old @files).get(plane.file)?.bundle is some(owner)
+      and (old self).has_plane(owner, plane)
+      and (old self).is_within_headroom(owner, headroom) {
+    every file: Text { blocks_of(@files, file) == blocks_of(old @files, file) }
+  }
+
   proof finds_file(self, plane.file)
   name = @file(plane.file).bundle else fail :not_in_a_bundle(plane.file)
   proof finds_bundle(self, name)

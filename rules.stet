@@ -207,6 +207,15 @@ pub spec fn Volume.has_planes(self, name: Text, planes: [Plane]) -> Bool {
     }
 }
 
+// Whether one of a bundle's planes is this file, with these needs.
+spec fn Volume.has_plane(self, name: Text, plane: Plane) -> Bool {
+  @bundles.get(name) is some(bundle) and any number, file in bundle.files {
+    file == plane.file
+      and bundle.job.planes.get(number) is some(demand)
+      and demand.has_needs(plane.needs)
+  }
+}
+
 // Whether a bundle has the same files as in `before`, with the same needs, apart from `changed`.
 spec fn Volume.keeps_planes(self, before: Volume, name: Text, changed: Plane?) -> Bool {
   @bundles.get(name) is some(now)

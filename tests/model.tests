@@ -4,7 +4,8 @@
 
 import random
 import weave { Address, Plane, Refusal, Volume }
-import ../samples { are_smallest, band_of_byte, blocks_from }
+import ../samples { are_smallest, band_of_byte, blocks_from, can_print }
+import ./shop { seeks_to_stream }
 
 const file_names: List<Text> = ["c", "m", "y", "k", ""]
 
@@ -52,7 +53,10 @@ test "the rules hold after any calls" (seed: u32) {
   for _ in 0..60 {
     if takes_bands and shop.rng.below(2) == 0 { shop.take_band_step() } else { shop.take_step() }
     shop.check_files()
-    for name in shop.bundles.keys() { shop.check_bundle(name) }
+    for name in shop.bundles.keys() {
+      shop.check_bundle(name)
+      shop.check_correction(name)
+    }
   }
 
   for name in shop.bundles.keys() { shop.volume.unbundle(name) }
@@ -250,6 +254,38 @@ fn Shop.replace(edit self, name: Str) {
   fresh.reweave(bundle)
   for number, size in @volume.buffer_sizes(bundle) {
     expect size <= fresh.buffer_sizes(bundle)[number] + headroom * @block_size
+  }
+}
+
+// Corrects a plane in a copy of the volume, with the same needs, or the same ones in other bands,
+// or smaller ones.
+fn Shop.check_correction(edit self, name: Str) {
+  files = @bundles[name].files
+  changed = @rng.below(files.size)
+  var needs = files.map(file => @files[file].needs), corrected = copy @volume
+  if @rng.below(2) == 0 { @rng.shuffle(edit needs[changed]) }
+  if @rng.below(3) == 0 {
+    for edit need in needs[changed] { need -= @rng.below(need + 1) }
+  }
+
+  // The last of these is no limit at all.
+  headroom = [0, 1, 4, @block_count][@rng.below(4)]
+  plane = Plane { file: files[changed], needs: needs[changed] }
+  ink = @random_bytes(plane.needs.sum())
+  corrected.replace_plane(plane, ink, headroom)
+
+  var fresh = copy corrected
+  fresh.reweave(name)
+  limits = fresh.buffer_sizes(name).map(size => Size(size + headroom * @block_size))
+  order = @blocks_on_disk(name).map(block => block.plane)
+  fits_exactly = @blocks_for(ink) == @blocks_for(@files[plane.file].bytes)
+    and can_print(@block_size, needs, order, limits)
+  if fits_exactly and plane.needs == @files[plane.file].needs {
+    expect @moved_since(corrected, files) == 0
+  }
+
+  if fits_exactly or headroom == @block_count {
+    expect seeks_to_stream(edit corrected, name) <= seeks_to_stream(edit @volume, name)
   }
 }
 
