@@ -35,5 +35,5 @@ None.
 - If those are too few, free blocks between the pieces of the room count too. The band then takes the nearest blocks after the last filled one, and the rest of the room is freed.
 - Bands leave spare blocks by the bundle's count of filled ones: at 5 percent, before the 21st, the 41st and so on. If there's too little space further along, a band leaves out its last spares, and only as many as it has to.
 - A band that doesn't fit further along has its bundle woven afresh, with as many free blocks after it as it has filled, or all that the disk has. Those stay free, so other files may take them. It gets spare blocks only from what's left over.
-- A replacement treats the room as free blocks: it takes only those that run on from the bundle without a break, up to the bundle's share of spare ones. A bundle with no other blocks begins where its room does. If it has to weave the bundle afresh, the room that's left goes along.
+- A replacement that needs no more blocks than the plane had takes no room and no free block. One that needs more treats the room as free blocks: it takes only those that run on from the bundle without a break, up to the bundle's share of spare ones. A bundle with no other blocks begins where its room does. If it has to weave the bundle afresh, the room that's left goes along.
 - Reweaving or ending a bundle frees its room. Finishing it frees every empty block after its last filled one, spare or room.

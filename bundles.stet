@@ -274,6 +274,7 @@ fn free_slots(edit layout: Layout, edit space: Space, start: Size) -> ignorable 
   claim is_resized(old layout, layout, old space, space)
   claim layout.addresses.size == start and ascends(result)
   claim result.size == old layout.addresses.size - start
+  claim old layout.addresses == layout.addresses + result
   claim every address in result { space.is_free(address) }
 
   freed = layout.split_off(start)

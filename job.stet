@@ -86,6 +86,15 @@ pub fn Job.block_count(self) -> Size {
   total
 }
 
+// Counts the blocks that a plane has gained since `before`, which is negative if it has lost some.
+pub fn Job.gain_over(self, before: Job, plane: PlaneNumber) -> Int {
+  require plane < @planes.size, plane < before.planes.size
+  claim result == @blocks_of(plane) - before.blocks_of(plane)
+
+  @planes[plane].file_size().ceil_div(@block_size)
+    - before.planes[plane].file_size().ceil_div(before.block_size)
+}
+
 // The blocks that the job would have with one more band.
 pub spec fn Job.total_blocks_with(self, needs: [Size]) -> Int {
   blocks_with(self, needs, @planes.size)

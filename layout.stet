@@ -177,7 +177,7 @@ pub fn Layout.split_off(edit self, start: Size) -> List<Address> {
 // Gives the same slots other owners, and leaves none of them as room.
 pub fn Layout.set_pattern(edit self, take pattern: Pattern) {
   require pattern.size == @pattern.size
-  claim @pattern == pattern and @addresses == old @addresses
+  claim @pattern == pattern and @addresses == old @addresses and @room_start == pattern.size
 
   @filled_end = filled_end_of(pattern)
   @room_start = pattern.size

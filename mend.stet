@@ -86,6 +86,20 @@ pub fn mended(job: Job, before: [PlaneNumber?], changed: PlaneNumber, headroom: 
   pattern
 }
 
+// Whether a pattern has the blocks of `old_job`, which differs from `job` in one plane alone.
+pub spec fn can_mend(
+  job: Job,
+  old_job: Job,
+  pattern: [PlaneNumber?],
+  changed: PlaneNumber,
+) -> Bool {
+  has_every_block(old_job, order_of(pattern))
+    and job.block_size == old_job.block_size
+    and job.band_count == old_job.band_count
+    and changed < job.planes.size == old_job.planes.size
+    and every plane, demand in job.planes { plane == changed or demand == old_job.planes[plane] }
+}
+
 // Whether an order has all the blocks of every plane but `changed`, and has no other planes.
 pub spec fn has_other_blocks(job: Job, order: [PlaneNumber], changed: PlaneNumber) -> Bool {
   changed < job.planes.size

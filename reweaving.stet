@@ -5,8 +5,8 @@ part of weave
 // Gives a file in a bundle new bytes and new needs, and returns how many blocks of the other planes
 // had to move. They give way as the new plane runs out of room, so that no buffer ends up over
 // `headroom` blocks larger than in a fresh weave. A bundle that outgrows its spare blocks, and the
-// free ones just after it, is woven afresh. It draws on the bundle's room as on those free blocks,
-// and leaves the rest. The buffer sizes may change either way, so ask for them again.
+// free ones just after it, is woven afresh. Only a plane that needs more blocks draws on those, or
+// on the bundle's room. The buffer sizes may change either way, so ask for them again.
 pub fn Volume.replace_plane(
   edit self,
   plane: Plane,
@@ -51,8 +51,8 @@ pub fn Volume.replace_plane(
 
   spec bundle_name = name
   edit bundle = @bundles[name]
-  bundle.job = job
-  bundle.mend(edit @space, number, headroom)
+  old_job = replace(edit bundle.job, job)
+  bundle.mend(edit @space, old_job, number, headroom)
 
   // The file has no blocks to move. It's written last, as it may get slots that others are leaving.
   @files[plane.file] = File { size: bytes.size, blocks: [], bundle: name }
@@ -87,18 +87,22 @@ pub fn Volume.reweave(edit self, name: Str) -> ignorable Size fails Refusal {
   moved
 }
 
-// Fits the layout to a job in which one plane has changed.
-fn Bundle.mend(edit self, edit space: Space, changed: PlaneNumber, headroom: Size) {
-  proved require @can_be_laid_out(space), has_other_blocks(@job, order_of(@layout.pattern), changed)
+// Fits the layout, which was for `old_job`, to a job in which one plane has changed.
+fn Bundle.mend(edit self, edit space: Space, old_job: Job, changed: PlaneNumber, headroom: Size) {
+  proved require @can_be_laid_out(space), can_mend(@job, old_job, @layout.pattern, changed)
   proved require space.block_count * @job.block_size <= Size.max_items()
   claim has_traded(old space, space, old @layout.addresses, @layout.addresses)
   claim has_every_block(@job, order_of(@layout.pattern))
   claim is_within_headroom(@job, order_of(@layout.pattern), headroom)
+  claim if @job.blocks_of(changed) <= old_job.blocks_of(changed) {
+    @layout.keeps_slots(old @layout) and space.free_count == old space.free_count
+  }
 
   // The room counts as free blocks here, or the plane would drift into it.
   slot_count = @layout.addresses.size
   room = free_slots(edit @layout, edit space, @layout.room_start)
-  @top_up_spares(edit space, room.first())
+  proof counts_every_block(old_job, order_of(@layout.pattern))
+  if @job.gain_over(old_job, changed) > 0 { @top_up_spares(edit space, room.first()) }
   if @job.block_count() <= @layout.pattern.size {
     proof fit_on_disk(@layout.addresses, space)
     @layout.set_pattern(mended(@job, @layout.pattern, changed, headroom))
@@ -113,6 +117,8 @@ fn Bundle.mend(edit self, edit space: Space, changed: PlaneNumber, headroom: Siz
 fn take_back_room(edit layout: Layout, edit space: Space, room: [Address]) {
   proved require are_used(layout.addresses, space), can_take_back(room, layout, space)
   claim is_resized(old layout, layout, old space, space)
+    and layout.room_start == old layout.room_start
+  claim if ascends(old layout.addresses + room) { layout.addresses == old layout.addresses + room }
 
   rest = room[room.partition_point(address => address < layout.next_address())..]
   space.occupy(rest)

@@ -12,7 +12,7 @@ import ./buffers { are_just_enough, is_within_headroom, smallest_buffers }
 import ./disk { Disk, Move, are_separate, ascends, same_blocks_same_bytes }
 import ./job { Demand, Job, PlaneNumber }
 import ./layout { Layout, finds_slot, lists_blocks, order_of }
-import ./mend { has_other_blocks, mended }
+import ./mend { can_mend, mended }
 import ./order {
   blocks_in, counts_every_block, fresh_order, has_every_block, last_band_order, one_more_band,
 }
