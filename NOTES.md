@@ -15,6 +15,7 @@ None.
 9. A stream that begins with a band hands over just what a whole stream would from that band on, byte for byte, through the same buffers.
 10. Picking a stream up changes no file and moves no block. It reads only the blocks that hold a byte of its bands, each once.
 11. Once it has started, a stream seeks only to a piece of its bundle where it reads a block, and once for each.
+12. A replacement with the same needs leaves every block where it is, unless a buffer would then be over the headroom.
 
 ## Other rules
 - A buffer takes whole blocks, except that a file's last block counts only for the bytes that it has. A band's bytes are freed when it's printed, and the press reads nothing while it prints.

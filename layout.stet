@@ -88,11 +88,13 @@ fn filled_end_of(pattern: [PlaneNumber?]) -> Size {
   if pattern.find_last_where(owner => owner is not none) is some(last) { last + 1 } else { 0 }
 }
 
-pub fn Layout.order(self) -> List<PlaneNumber> {
-  claim result == order_of(@pattern)
+pub fn Layout.order(self) -> List<PlaneNumber> { without_spares(@pattern) }
 
-  proof drops_spares(@pattern)
-  @pattern.filter_map(owner => owner)
+pub fn without_spares(pattern: [PlaneNumber?]) -> List<PlaneNumber> {
+  claim result == order_of(pattern)
+
+  proof drops_spares(pattern)
+  pattern.filter_map(owner => owner)
 }
 
 // Returns the addresses of each plane's blocks.
@@ -178,6 +180,7 @@ pub fn Layout.split_off(edit self, start: Size) -> List<Address> {
 pub fn Layout.set_pattern(edit self, take pattern: Pattern) {
   require pattern.size == @pattern.size
   claim @pattern == pattern and @addresses == old @addresses and @room_start == pattern.size
+  claim if pattern == old @pattern { @keeps_blocks(old self) }
 
   @filled_end = filled_end_of(pattern)
   @room_start = pattern.size

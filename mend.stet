@@ -5,29 +5,41 @@
 // shift all its later block boundaries, and with them blocks all through the bundle. So the order
 // may drift, as long as each buffer stays within a limit.
 //
-// Every block has a home slot. For the other planes that's where the block is now, and for the new
-// one it's the last vacant slot that's early enough. One pass then plays the press, and gives each
-// slot to a block whose home has been reached, and whose buffer has room for it. A block that loses
-// its home pushes its plane's next blocks along, until a spare slot takes up the difference.
+// A plane with the same needs stays in its old slots, if the limits allow.
+//
+// Otherwise every block has a home slot. For the other planes that's where the block is now, and
+// for the new one it's the last vacant slot that's early enough. One pass then plays the press, and
+// gives each slot to a block whose home has been reached, and whose buffer has room for it. A block
+// that loses its home pushes its plane's next blocks along, until a spare slot takes up the
+// difference.
 
 must only panic explicitly
 
 part proofs/mend
 
 import ./buffers {
-  are_enough, can_hold_bands, held, is_ready, is_within_headroom, least_held, smallest_buffers,
+  are_enough, are_just_enough, can_hold_bands, held, is_ready, is_within_headroom, least_buffer,
+  least_held, smallest_buffers,
 }
 import ./job { Job, PlaneNumber }
-import ./layout { Pattern, order_of }
+import ./layout { Pattern, order_of, without_spares }
 import ./order { blocks_in, fresh_order, has_every_block }
 
-// Returns a pattern for `job` with as many slots as `before`, which has the blocks of all the
-// planes but `changed`.
-pub fn mended(job: Job, before: [PlaneNumber?], changed: PlaneNumber, headroom: Size) -> Pattern {
+// Returns a pattern for `job` with as many slots as `before`, which is the pattern of `old_job`.
+pub fn mended(
+  job: Job,
+  old_job: Job,
+  before: [PlaneNumber?],
+  changed: PlaneNumber,
+  headroom: Size,
+) -> Pattern {
   proved require job.total_blocks() <= before.size, before.size * job.block_size <= Size.max_items()
-  proved require has_other_blocks(job, order_of(before), changed)
+  proved require can_mend(job, old_job, before, changed)
   claim result.size == before.size and has_every_block(job, order_of(result))
   claim is_within_headroom(job, order_of(result), headroom)
+  claim if job == old_job and is_within_headroom(job, order_of(before), headroom) {
+    result == before
+  }
 
   // A headroom of the whole bundle is already no limit at all.
   prove min(headroom, before.size) * job.block_size <= before.size * job.block_size
@@ -35,17 +47,38 @@ pub fn mended(job: Job, before: [PlaneNumber?], changed: PlaneNumber, headroom: 
   prove extra <= headroom * job.block_size
   fresh = smallest_buffers(job, fresh_order(job))
   proof buffers.first_need_is_best(job, fresh_order(job))
-  homes = home_slots(job, before, changed)
+  limits = fresh.map(size => size + extra)
+  prove can_hold_bands(job, job.band_count, limits)
+  prove are_limits(job, limits, headroom, before.size)
+
+  proof order.counts_every_block(old_job, order_of(before))
+  if job == old_job {
+    sizes = smallest_buffers(job, without_spares(before))
+    proof judges_headroom(job, order_of(before), sizes, limits, headroom, before.size)
+    if every plane, size in sizes { size <= limits[plane] } { return before }
+  }
+
+  pattern = played(job, before, home_slots(job, before, changed), limits)
+  proof keeps_headroom(job, order_of(pattern), limits, headroom, before.size)
+  pattern
+}
+
+// Plays the press, and gives out the slots of `before` as it goes.
+fn played(job: Job, before: [PlaneNumber?], homes: [List<Size>], limits: [Int]) -> Pattern {
+  proved require job.total_blocks() <= before.size, before.size * job.block_size <= Size.max_items()
+  proved require every plane in order_of(before) { plane < job.planes.size }
+  require homes.size == limits.size == job.planes.size
+  proved require can_hold_bands(job, job.band_count, limits), every limit in limits { limit >= 0 }
+  proved require every plane, slots in homes { slots.size == job.blocks_of(plane) }
+  claim result.size == before.size and has_every_block(job, order_of(result))
+  claim are_enough(job, order_of(result), order_of(result).size, limits)
+
   var pass = Pass {
     job,
-    lanes: List.filled_by(fresh.size, plane => {
-      Lane { homes: homes[plane], limit: fresh[plane] + extra }
-    }),
+    lanes: List.filled_by(limits.size, plane => Lane { homes: homes[plane], limit: limits[plane] }),
     spares_left: before.size - job.block_count(),
   }
 
-  spec limits = fresh.map(size => size + extra)
-  prove can_hold_bands(job, job.band_count, limits)
   var pattern: Pattern = []
   pattern.reserve(before.size)
   for band in 0..job.band_count {

@@ -9,7 +9,10 @@ fn mended_picture(picture: Str, needs: [List<Size>], headroom: Size) -> Text {
   require picture.size >= needs.flatten().sum()
 
   before = picture.bytes.map(letter => "abc".bytes.find(letter).map(at => Size(at)))
-  pattern = mended(job_of(1, needs), before, 1, headroom)
+  var old_needs = copy needs
+  old_needs[1] = List.filled_by(needs[1].size, band => Size(Int(band < picture.count("b"))))
+  old_needs[1][0] += picture.count("b") - old_needs[1].sum()
+  pattern = mended(job_of(1, needs), job_of(1, old_needs), before, 1, headroom)
   pattern.map(owner => if owner is some(plane) { "abc".bytes[plane] } else { '.' }).utf8_lossy()
 }
 
@@ -19,7 +22,7 @@ fn redrawn(picture: Str, a_needs: [Size], b_needs: [Size], headroom: Size) -> Te
 
 test redrawn {
   // The same needs, fewer, and more where there's a spare slot.
-  "ababab.", [1, 1, 1], [1, 1, 1], 0         => "ababa.b"
+  "ababab.", [1, 1, 1], [1, 1, 1], 0         => "ababab."
   "ababab", [1, 1, 1], [1, 0, 1], 0          => "aba.ab"
   "ab.abab", [1, 1, 1], [2, 1, 1], 0         => "abbabab"
   // With headroom, plane a stays and b runs early or late. With none, a gives way up to the spare.
@@ -50,7 +53,8 @@ test "a mended pattern has every block, and prints within its headroom" (
 ) {
   changed = each(0..3)
   var needs = needs_of(bands.map(band => band.0)), rng = random.new(seed)
-  var before = fresh_order(job_of(size, needs)).map(plane => some(plane))
+  old_job = job_of(size, needs)
+  var before = fresh_order(old_job).map(plane => some(plane))
   if each(false, true) { rng.shuffle(edit before) }
 
   needs[changed] = bands.map(band => Size(band.1))
@@ -58,7 +62,7 @@ test "a mended pattern has every block, and prints within its headroom" (
   slot_count = max(before.size, job.block_count()) + rng.below(4)
   while before.size < slot_count { before.insert(rng.below(before.size + 1), none) }
 
-  pattern = mended(job, before, changed, headroom)
+  pattern = mended(job, old_job, before, changed, headroom)
   order = pattern.filter_map(owner => owner)
   expect pattern.size == before.size and order.sorted() == fresh_order(job).sorted()
   limits = smallest_buffers(job, fresh_order(job)).map(fresh => Size(fresh + headroom * size))
@@ -75,7 +79,7 @@ test "a plane with the same needs moves nothing, and costs no buffer" (
   order = fresh_order(job)
   before = Layout.spread(order, List.filled_by(order.size * 4 / 3, at => Size(at))).pattern
 
-  pattern = mended(job, before, changed, headroom)
+  pattern = mended(job, job, before, changed, headroom)
   for slot, owner in before {
     if owner is not none and owner != changed { expect pattern[slot] == owner }
   }

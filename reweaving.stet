@@ -3,10 +3,11 @@
 part of weave
 
 // Gives a file in a bundle new bytes and new needs, and returns how many blocks of the other planes
-// had to move. They give way as the new plane runs out of room, so that no buffer ends up over
-// `headroom` blocks larger than in a fresh weave. A bundle that outgrows its spare blocks, and the
-// free ones just after it, is woven afresh. Only a plane that needs more blocks draws on those, or
-// on the bundle's room. The buffer sizes may change either way, so ask for them again.
+// had to move. The new plane keeps its old blocks where it can. The others give way as it runs out
+// of room, so that no buffer ends up over `headroom` blocks larger than in a fresh weave. A bundle
+// that outgrows its spare blocks, and the free ones just after it, is woven afresh. Only a plane
+// that needs more blocks draws on those, or on the bundle's room. The buffer sizes may change
+// either way, so ask for them again.
 pub fn Volume.replace_plane(
   edit self,
   plane: Plane,
@@ -47,6 +48,7 @@ pub fn Volume.replace_plane(
 
   // allow(slow-guard): It looks at each plane once, and not at its bands.
   job.planes[number] = checked_demand(plane, bytes.size, job.band_count)
+  proof has_same_offsets(@bundles[name].job.planes[number], job.planes[number], plane.needs)
   @check_room(job.block_count(), @bundles[name].layout.addresses.size)
 
   spec bundle_name = name
@@ -98,6 +100,10 @@ fn Bundle.mend(edit self, edit space: Space, old_job: Job, changed: PlaneNumber,
     @layout.keeps_slots(old @layout) and space.free_count == old space.free_count
   }
 
+  claim if @job == old_job and is_within_headroom(@job, order_of(old @layout.pattern), headroom) {
+    @layout.keeps_blocks(old @layout)
+  }
+
   // The room counts as free blocks here, or the plane would drift into it.
   slot_count = @layout.addresses.size
   room = free_slots(edit @layout, edit space, @layout.room_start)
@@ -105,7 +111,7 @@ fn Bundle.mend(edit self, edit space: Space, old_job: Job, changed: PlaneNumber,
   if @job.gain_over(old_job, changed) > 0 { @top_up_spares(edit space, room.first()) }
   if @job.block_count() <= @layout.pattern.size {
     proof fit_on_disk(@layout.addresses, space)
-    @layout.set_pattern(mended(@job, @layout.pattern, changed, headroom))
+    @layout.set_pattern(mended(@job, old_job, @layout.pattern, changed, headroom))
     take_back_room(edit @layout, edit space, room)
   } else {
     room_left = max(slot_count - with_spares(@job.block_count(), @spare_percent), 0)

@@ -10,7 +10,7 @@ part bands, bundles, moving, reweaving, rules, proofs/bands, proofs/moving, proo
 
 import ./buffers { are_just_enough, is_within_headroom, smallest_buffers }
 import ./disk { Disk, Move, are_separate, ascends, same_blocks_same_bytes }
-import ./job { Demand, Job, PlaneNumber }
+import ./job { Demand, Job, PlaneNumber, has_same_offsets }
 import ./layout { Layout, finds_slot, lists_blocks, order_of }
 import ./mend { can_mend, mended }
 import ./order {

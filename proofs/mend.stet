@@ -94,3 +94,45 @@ proof fn has_room_for_band(job: Job, band: Int, plane: Int, placed: Int) {
   claim min((placed + 1) * job.block_size, demand.file_size()) - demand.offsets[band]
     <= least_held(job, band, plane)
 }
+
+// Whether these limits are the headroom above the smallest buffers, or else a whole bundle above.
+spec fn are_limits(job: Job, limits: [Int], headroom: Int, slot_count: Int) -> Bool {
+  limits.size == job.planes.size and every plane, limit in limits {
+    limit == least_buffer(job, plane, job.band_count) + min(headroom, slot_count) * job.block_size
+  }
+}
+
+// An order that those limits are enough for is within the headroom.
+proof fn keeps_headroom(
+  job: Job,
+  order: [PlaneNumber],
+  limits: [Int],
+  headroom: Size,
+  slot_count: Size,
+) {
+  require are_limits(job, limits, headroom, slot_count), are_enough(job, order, order.size, limits)
+  claim is_within_headroom(job, order, headroom)
+
+  prove min(headroom, slot_count) * job.block_size <= headroom * job.block_size
+}
+
+// An order is within the headroom just if its smallest buffers are within those limits.
+proof fn judges_headroom(
+  job: Job,
+  order: [PlaneNumber],
+  sizes: List<Size>,
+  limits: [Int],
+  headroom: Size,
+  slot_count: Size,
+) {
+  require are_limits(job, limits, headroom, slot_count), are_just_enough(job, order, sizes)
+  require order.size <= slot_count
+  claim is_within_headroom(job, order, headroom)
+    == every plane, size in sizes { size <= limits[plane] }
+
+  prove every size in sizes { size <= slot_count * job.block_size }
+
+  if every plane, size in sizes { size <= limits[plane] } {
+    keeps_headroom(job, order, limits, headroom, slot_count)
+  }
+}
