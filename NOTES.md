@@ -16,6 +16,7 @@ None.
 10. Picking a stream up changes no file and moves no block. It reads only the blocks that hold a byte of its bands, each once.
 11. Once it has started, a stream seeks only to a piece of its bundle where it reads a block, and once for each.
 12. A replacement with the same needs leaves every block where it is, unless a buffer would then be over the headroom.
+13. A small correction doesn't make later work dear. The next small edit is still local, and bands still seldom move their bundle.
 
 ## Other rules
 - A buffer takes whole blocks, except that a file's last block counts only for the bytes that it has. A band's bytes are freed when it's printed, and the press reads nothing while it prints.
@@ -27,6 +28,7 @@ None.
 - On a crowded disk, a weave gets fewer spare blocks than were asked for. If no free stretch is long enough, it uses the fewest that are, and a stream seeks forward between them.
 - A stream may begin with a seek, even a backward one. From band 0, the head starts at the bundle's first block, spare or not. From a later band, it starts at the first block that it has to read.
 - A stream is refused, in this order, if there's no such bundle, or if it's to begin later than just past the last band.
+- A replaced plane keeps the blocks that it had for each part of the page. It takes spare ones near where it has grown, and leaves some where it has shrunk.
 - In a replacement, a slot that several planes could take goes to the block that's due first.
 - A bundle that outgrows its spare blocks in a replacement, with another file just after it, is moved whole, so that it needs no seek.
 - In a stream, the head glides over spare blocks and those that only earlier bands need, however many, which counts as neither a read nor a seek. It glides only within the piece where it already is.

@@ -7,11 +7,11 @@
 //
 // A plane with the same needs stays in its old slots, if the limits allow.
 //
-// Otherwise every block has a home slot. For the other planes that's where the block is now, and
-// for the new one it's the last vacant slot that's early enough. One pass then plays the press, and
-// gives each slot to a block whose home has been reached, and whose buffer has room for it. A block
-// that loses its home pushes its plane's next blocks along, until a spare slot takes up the
-// difference.
+// Otherwise every block has a home slot. For the other planes that's where the block is now. For
+// the new one it's where the old plane had that part of the page, unless that's too late, so that
+// the spare slots stay where they are. One pass then plays the press, and gives each slot to a
+// block whose home has been reached, and whose buffer has room for it. A block that loses its home
+// pushes its plane's next blocks along, until a spare slot takes up the difference.
 
 must only panic explicitly
 
@@ -58,18 +58,24 @@ pub fn mended(
     if every plane, size in sizes { size <= limits[plane] } { return before }
   }
 
-  pattern = played(job, before, home_slots(job, before, changed), limits)
+  pattern = played(job, before, changed, home_slots(job, old_job, before, changed, limits), limits)
   proof keeps_headroom(job, order_of(pattern), limits, headroom, before.size)
   pattern
 }
 
 // Plays the press, and gives out the slots of `before` as it goes.
-fn played(job: Job, before: [PlaneNumber?], homes: [List<Size>], limits: [Int]) -> Pattern {
+fn played(
+  job: Job,
+  before: [PlaneNumber?],
+  changed: PlaneNumber,
+  homes: [List<Size>],
+  limits: [Int],
+) -> Pattern {
   proved require job.total_blocks() <= before.size, before.size * job.block_size <= Size.max_items()
   proved require every plane in order_of(before) { plane < job.planes.size }
   require homes.size == limits.size == job.planes.size
   proved require can_hold_bands(job, job.band_count, limits), every limit in limits { limit >= 0 }
-  proved require every plane, slots in homes { slots.size == job.blocks_of(plane) }
+  proved require has_slots(job, homes)
   claim result.size == before.size and has_every_block(job, order_of(result))
   claim are_enough(job, order_of(result), order_of(result).size, limits)
 
@@ -96,7 +102,10 @@ fn played(job: Job, before: [PlaneNumber?], homes: [List<Size>], limits: [Int]) 
         proof order.is_no_longer_than_job(job, placed)
         slot = pattern.size
         proof layout.finds_slot(before, slot)
-        owner = pass.choose(slot, before[slot], band, waiting)
+
+        // The changed plane has no slot to keep, since it's written afresh wherever it goes.
+        last_owner = if before[slot] == changed { none } else { before[slot] }
+        owner = pass.choose(slot, last_owner, band, waiting)
         if owner is some(plane) {
           proof has_room_for_band(job, band, waiting, blocks_in(placed, waiting))
           prove pass.held_after_next(waiting, band) <= limits[waiting]
@@ -131,15 +140,6 @@ pub spec fn can_mend(
     and job.band_count == old_job.band_count
     and changed < job.planes.size == old_job.planes.size
     and every plane, demand in job.planes { plane == changed or demand == old_job.planes[plane] }
-}
-
-// Whether an order has all the blocks of every plane but `changed`, and has no other planes.
-pub spec fn has_other_blocks(job: Job, order: [PlaneNumber], changed: PlaneNumber) -> Bool {
-  changed < job.planes.size
-    and (every plane in order { plane < job.planes.size })
-    and every plane in 0..job.planes.size {
-      plane == changed or blocks_in(order, plane) == job.blocks_of(plane)
-    }
 }
 
 type Pass { job: read Job, lanes: List<Lane>, spares_left: Size }
@@ -220,52 +220,89 @@ fn Pass.has_room(self, plane: PlaneNumber, band: Size) -> Bool {
 }
 
 // Returns the home of each block of each plane.
-fn home_slots(job: Job, before: [PlaneNumber?], changed: PlaneNumber) -> List<List<Size>> {
-  proved require has_other_blocks(job, order_of(before), changed)
-  claim result.size == job.planes.size
-  claim every plane, slots in result { slots.size == job.blocks_of(plane) }
+fn home_slots(
+  job: Job,
+  old_job: Job,
+  before: [PlaneNumber?],
+  changed: PlaneNumber,
+  limits: [Int],
+) -> List<List<Size>> {
+  proved require can_mend(job, old_job, before, changed), limits.size == job.planes.size
+  proved require every limit in limits { 0 <= limit <= 2 * Size.largest() }
+  claim has_slots(job, result)
 
   var homes = List.filled(job.planes.size, List<Size>()), vacant = List<Size>()
   for slot, owner in before {
     invariant every plane, slots in homes {
-      (plane == changed or slots.size == blocks_in(order_of(before[..slot]), plane))
-        and every at in slots { at < slot }
+      slots.size == blocks_in(order_of(before[..slot]), plane) and every at in slots { at < slot }
     }
 
-    if owner is some(plane) and plane != changed {
-      homes[plane].push(slot)
-    } else {
-      vacant.push(slot)
-    }
+    proof layout.starts_order(before, slot + 1)
+    if owner is some(plane) { homes[plane].push(slot) }
+    if owner is none or owner == changed { vacant.push(slot) }
   }
 
-  homes[changed] = latest_slots(job, changed, vacant, usable_counts(job, changed, homes, vacant))
+  proof order.counts_every_block(old_job, order_of(before))
+  starts = band_starts(old_job, homes)
+
+  // The bands to come will want the slots after the last filled one, and a stream may have to seek
+  // to them. So the plane has homes there only for as many blocks as it has gained.
+  end = starts[job.band_count] + max(job.gain_over(old_job, changed), 0)
+  vacant.retain(slot => slot < end)
+
+  usable = usable_counts(old_job, changed, homes, limits, starts, vacant)
+  homes[changed] = new_homes(job, old_job, changed, homes[changed], starts, vacant, usable)
   homes
 }
 
+// Returns the slot that the press has got to as it begins each band, and then as it ends the job.
+fn band_starts(job: Job, slots: [List<Size>]) -> List<Size> {
+  proved require has_slots(job, slots)
+  proved require every each in slots {
+    every slot in each { slot < Size.largest() }
+  }
+
+  claim result.size == job.band_count + 1
+
+  var starts = List.filled(job.band_count + 1, Size(0))
+  for plane, demand in job.planes {
+    for band, offset in demand.offsets {
+      needed = offset.ceil_div(job.block_size)
+      if needed > 0 {
+        starts[band] = max(starts[band], slots[plane][needed - 1] + 1)
+      }
+    }
+  }
+
+  starts
+}
+
 // For each band, counts the vacant slots that the press can reach without reading more of the other
-// planes than it would have to anyway.
+// planes than it did before, or than their limits allow.
 fn usable_counts(
   job: Job,
   changed: PlaneNumber,
   homes: [List<Size>],
+  limits: [Int],
+  starts: [Size],
   vacant: [Size],
 ) -> List<Size> {
-  proved require homes.size == job.planes.size
-  proved require every plane, slots in homes {
-    plane == changed or slots.size == job.blocks_of(plane)
-  }
-
+  require limits.size == job.planes.size, starts.size == job.band_count + 1
+  proved require has_slots(job, homes), every limit in limits { 0 <= limit <= 2 * Size.largest() }
   claim result.size == job.band_count
 
   var counts = List<Size>(), reached = 0, count = 0
   for band in 0..job.band_count {
+    var overflow = Size.largest()
     for plane, demand in job.planes {
-      needed = demand.offsets[band + 1].ceil_div(job.block_size)
-      if plane != changed and needed > 0 { reached = max(reached, homes[plane][needed - 1] + 1) }
+      fitting = demand.offsets[band] + limits[plane]
+      if plane != changed and fitting < demand.file_size() {
+        overflow = min(overflow, homes[plane][fitting / job.block_size])
+      }
     }
 
-    while count < vacant.size and vacant[count] <= reached {
+    reached = max(reached, starts[band + 1])
+    while count < vacant.size and vacant[count] <= min(reached, overflow) {
       reached = max(reached, vacant[count] + 1)
       count += 1
     }
@@ -276,20 +313,50 @@ fn usable_counts(
   counts
 }
 
-// Gives each of the changed plane's blocks the last vacant slot that's in time for it. Blocks that
-// are left without one get slot 0, and so go as early as their buffer allows.
-fn latest_slots(job: Job, changed: PlaneNumber, vacant: [Size], usable: [Size]) -> List<Size> {
-  require changed < job.planes.size, usable.size == job.band_count
+// Gives each of the changed plane's blocks the slot of its old block, or else the start of its
+// band, but none later than the last vacant slot that's in time for it. Blocks that have none in
+// time get slot 0, and so go as early as their buffer allows.
+fn new_homes(
+  job: Job,
+  old_job: Job,
+  changed: PlaneNumber,
+  old_slots: [Size],
+  starts: [Size],
+  vacant: [Size],
+  usable: [Size],
+) -> List<Size> {
+  require changed < job.planes.size, usable.size == job.band_count, starts.size > job.band_count
+  proved require job.planes.size == old_job.planes.size,
+    old_slots.size == old_job.blocks_of(changed)
+  proved require job.block_size == old_job.block_size, job.band_count == old_job.band_count
   claim result.size == job.blocks_of(changed)
 
   demand = job.planes[changed]
   var slots = List.filled(demand.file_size().ceil_div(job.block_size), Size(0)), left = vacant.size
   for index in reverse 0..slots.size {
-    left = min(left, usable[demand.band_at(index * job.block_size)])
+    band = demand.band_at(index * job.block_size)
+    left = min(left, usable[band])
     if left == 0 { break }
     left -= 1
-    slots[index] = vacant[left]
+    wanted =
+      old_block(job, old_job, changed, index).map(block => old_slots[block]) else starts[band]
+    slots[index] = min(wanted, vacant[left])
   }
 
   slots
+}
+
+// Says which of a plane's old blocks had the place on the page that one of its new ones has, or
+// returns none if that part of the band is new. It takes the nearest, since always rounding down
+// would let a run of small edits herd the spare slots along the bundle.
+fn old_block(job: Job, old_job: Job, plane: PlaneNumber, index: Size) -> Size? {
+  proved require plane < job.planes.size == old_job.planes.size, index < job.blocks_of(plane)
+  proved require job.block_size == old_job.block_size, job.band_count == old_job.band_count
+  claim if result is some(block) { block < old_job.blocks_of(plane) }
+
+  (now, was) = (job.planes[plane], old_job.planes[plane])
+  start = index * job.block_size
+  band = now.band_at(start)
+  block = (was.offsets[band] + start - now.offsets[band] + job.block_size / 2) / job.block_size
+  if block < was.offsets[band + 1].ceil_div(job.block_size) { block } else { none }
 }

@@ -2,6 +2,11 @@
 
 part of mend
 
+// Whether there's a slot for each block of each plane.
+spec fn has_slots(job: Job, slots: [List<Size>]) -> Bool {
+  slots.size == job.planes.size and every plane, each in slots { each.size == job.blocks_of(plane) }
+}
+
 // Each plane has a lane, with a home for each of its blocks.
 spec fn Pass.is_valid(self) -> Bool {
   @lanes.size == @job.planes.size

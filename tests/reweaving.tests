@@ -12,7 +12,7 @@ test "a plane that grows takes a spare block, and the other stays where it is" {
   expect picture(volume) == "ckck.ckck"
   volume.reset_meter()
   expect replace_with(edit volume, "k|WX|Y|Z") == 0
-  expect picture(volume) == "ckckkckc.k"
+  expect picture(volume) == "ckckkckck"
   expect volume.meter().blocks_read == 0 and volume.meter().blocks_written == 5
   expect streamed(edit volume, "page") == ["c|1|2|3", "k|WX|Y|Z"]
 }
@@ -20,7 +20,7 @@ test "a plane that grows takes a spare block, and the other stays where it is" {
 test "with no headroom, the other plane gives way, but only as far as the next spare block" {
   var volume = woven(10, 25)
   expect replace_with(edit volume, "kW|X|Y|Z", headroom: 0) == 1
-  expect picture(volume) == "ckkckckc.k" and volume.buffer_sizes("page") == [1, 2]
+  expect picture(volume) == "ckkckckck" and volume.buffer_sizes("page") == [1, 2]
   expect streamed(edit volume, "page") == ["c|1|2|3", "kW|X|Y|Z"]
 }
 
