@@ -140,6 +140,20 @@ pub fn Layout.next_address(self) -> Address {
   if @addresses.last() is some(last) { last + 1 } else { 0 }
 }
 
+// Whether some run of adjacent slots is all spare. A stream doesn't have to seek to such a piece.
+pub fn Layout.has_empty_piece(self) -> Bool {
+  var has_block = false
+  for slot, owner in @pattern {
+    has_block = has_block or owner is not none
+    if slot + 1 == @addresses.size or @addresses[slot + 1] > @addresses[slot] + 1 {
+      if not has_block { return true }
+      has_block = false
+    }
+  }
+
+  false
+}
+
 // Counts the slots after the last filled one.
 pub fn Layout.empty_at_end(self) -> Size { @pattern.size - @filled_end }
 

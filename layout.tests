@@ -14,3 +14,10 @@ test "room comes after the spare slots, and either can be split off" {
   expect layout.split_off(2) == [12, 20] and layout.room_start == 2
   expect layout.pattern == [0, 1] and layout.addresses == [10, 11]
 }
+
+test "a piece is empty if all of its slots are spare" {
+  expect not Layout.spread([0, 0], [1, 2, 5, 6]).has_empty_piece()
+  expect not Layout.spread([0, 0], [1, 4, 5, 6]).has_empty_piece()
+  expect Layout.spread([0, 0], [1, 3, 5, 6]).has_empty_piece()
+  expect Layout.spread([0, 0], [1, 2, 3, 6]).has_empty_piece()
+}

@@ -5,7 +5,8 @@
 // shift all its later block boundaries, and with them blocks all through the bundle. So the order
 // may drift, as long as each buffer stays within a limit.
 //
-// A plane with the same needs stays in its old slots, if the limits allow.
+// A plane with the same needs stays in its old slots, if the limits allow. So does any that needs
+// no more blocks, where a spare slot could cost a seek.
 //
 // Otherwise every block has a home slot. For the other planes that's where the block is now. For
 // the new one it's where the old plane had that part of the page, unless that's too late, so that
@@ -32,6 +33,7 @@ pub fn mended(
   before: [PlaneNumber?],
   changed: PlaneNumber,
   headroom: Size,
+  has_empty_piece: Bool = false,
 ) -> Pattern {
   proved require job.total_blocks() <= before.size, before.size * job.block_size <= Size.max_items()
   proved require can_mend(job, old_job, before, changed)
@@ -52,13 +54,18 @@ pub fn mended(
   prove are_limits(job, limits, headroom, before.size)
 
   proof order.counts_every_block(old_job, order_of(before))
-  if job == old_job {
-    sizes = smallest_buffers(job, without_spares(before))
-    proof judges_headroom(job, order_of(before), sizes, limits, headroom, before.size)
-    if every plane, size in sizes { size <= limits[plane] } { return before }
+  if job == old_job or (has_empty_piece and job.gain_over(old_job, changed) <= 0) {
+    kept = in_old_slots(job, old_job, before, changed)
+    sizes = smallest_buffers(job, without_spares(kept))
+    proof judges_headroom(job, order_of(kept), sizes, limits, headroom, before.size)
+    if every plane, size in sizes { size <= limits[plane] } { return kept }
   }
 
-  pattern = played(job, before, changed, home_slots(job, old_job, before, changed, limits), limits)
+  // Later bands will want the slots after the last filled one. So the plane has homes there only
+  // for the blocks that it has gained, and for none if that could cost a seek.
+  overhang = if has_empty_piece { 0 } else { max(job.gain_over(old_job, changed), 0) }
+  homes = home_slots(job, old_job, before, changed, limits, overhang)
+  pattern = played(job, before, changed, homes, limits)
   proof keeps_headroom(job, order_of(pattern), limits, headroom, before.size)
   pattern
 }
@@ -142,6 +149,40 @@ pub spec fn can_mend(
     and every plane, demand in job.planes { plane == changed or demand == old_job.planes[plane] }
 }
 
+// Leaves the changed plane in its old slots, but for those where the page has lost blocks of it.
+fn in_old_slots(job: Job, old_job: Job, before: [PlaneNumber?], changed: PlaneNumber) -> Pattern {
+  proved require can_mend(job, old_job, before, changed)
+  proved require job.blocks_of(changed) <= old_job.blocks_of(changed)
+  claim result.size == before.size and has_every_block(job, order_of(result))
+  claim if job.blocks_of(changed) == old_job.blocks_of(changed) { result == before }
+
+  count = job.planes[changed].file_size().ceil_div(job.block_size)
+  lost = -job.gain_over(old_job, changed)
+  var pattern: Pattern = [], kept: Size = 0, dropped = 0
+  pattern.reserve(before.size)
+  for slot, owner in before {
+    invariant pattern.size == slot and kept <= count and 0 <= dropped <= lost
+    invariant kept + dropped == blocks_in(order_of(before[..slot]), changed)
+    invariant is_kept_so_far(job, order_of(before[..slot]), order_of(pattern), changed, kept)
+    invariant lost > 0 or pattern == before[..slot]
+
+    proof layout.starts_order(before, slot + 1)
+    if owner != changed {
+      pattern.push(owner)
+    } else if dropped < lost
+        and (kept == count
+          or old_block(job, old_job, changed, kept) is some(block) and block > kept + dropped) {
+      pattern.push(none)
+      dropped += 1
+    } else {
+      pattern.push(owner)
+      kept += 1
+    }
+  }
+
+  pattern
+}
+
 type Pass { job: read Job, lanes: List<Lane>, spares_left: Size }
 
 // One plane's part in the pass. Its buffer may hold `limit` bytes.
@@ -219,13 +260,14 @@ fn Pass.has_room(self, plane: PlaneNumber, band: Size) -> Bool {
   bytes <= @lanes[plane].limit
 }
 
-// Returns the home of each block of each plane.
+// Returns the home of each block of each plane. None is over `overhang` slots past the filled ones.
 fn home_slots(
   job: Job,
   old_job: Job,
   before: [PlaneNumber?],
   changed: PlaneNumber,
   limits: [Int],
+  overhang: Size,
 ) -> List<List<Size>> {
   proved require can_mend(job, old_job, before, changed), limits.size == job.planes.size
   proved require every limit in limits { 0 <= limit <= 2 * Size.largest() }
@@ -244,12 +286,7 @@ fn home_slots(
 
   proof order.counts_every_block(old_job, order_of(before))
   starts = band_starts(old_job, homes)
-
-  // The bands to come will want the slots after the last filled one, and a stream may have to seek
-  // to them. So the plane has homes there only for as many blocks as it has gained.
-  end = starts[job.band_count] + max(job.gain_over(old_job, changed), 0)
-  vacant.retain(slot => slot < end)
-
+  vacant.retain(slot => slot < starts[job.band_count] + overhang)
   usable = usable_counts(old_job, changed, homes, limits, starts, vacant)
   homes[changed] = new_homes(job, old_job, changed, homes[changed], starts, vacant, usable)
   homes

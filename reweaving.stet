@@ -111,7 +111,8 @@ fn Bundle.mend(edit self, edit space: Space, old_job: Job, changed: PlaneNumber,
   if @job.gain_over(old_job, changed) > 0 { @top_up_spares(edit space, room.first()) }
   if @job.block_count() <= @layout.pattern.size {
     proof fit_on_disk(@layout.addresses, space)
-    @layout.set_pattern(mended(@job, old_job, @layout.pattern, changed, headroom))
+    pattern = mended(@job, old_job, @layout.pattern, changed, headroom, @layout.has_empty_piece())
+    @layout.set_pattern(pattern)
     take_back_room(edit @layout, edit space, room)
   } else {
     room_left = max(slot_count - with_spares(@job.block_count(), @spare_percent), 0)

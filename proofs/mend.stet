@@ -7,6 +7,19 @@ spec fn has_slots(job: Job, slots: [List<Size>]) -> Bool {
   slots.size == job.planes.size and every plane, each in slots { each.size == job.blocks_of(plane) }
 }
 
+// An order has `count` blocks of the changed plane, and as many of each other as `before` does.
+spec fn is_kept_so_far(
+  job: Job,
+  before: [PlaneNumber],
+  order: [PlaneNumber],
+  changed: PlaneNumber,
+  count: Int,
+) -> Bool {
+  (every plane in order { plane < job.planes.size }) and every plane in 0..job.planes.size {
+    blocks_in(order, plane) == if plane == changed { count } else { blocks_in(before, plane) }
+  }
+}
+
 // Each plane has a lane, with a home for each of its blocks.
 spec fn Pass.is_valid(self) -> Bool {
   @lanes.size == @job.planes.size
