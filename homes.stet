@@ -1,0 +1,175 @@
+// Chooses where a changed plane's blocks would best go, from where its old ones were.
+
+part of mend
+
+// Leaves the changed plane in its old slots, but for those where the page has lost blocks of it.
+fn in_old_slots(job: Job, old_job: Job, before: [PlaneNumber?], changed: PlaneNumber) -> Pattern {
+  proved require can_mend(job, old_job, before, changed)
+  proved require job.blocks_of(changed) <= old_job.blocks_of(changed)
+  claim result.size == before.size and has_every_block(job, order_of(result))
+  claim if job.blocks_of(changed) == old_job.blocks_of(changed) { result == before }
+
+  count = job.planes[changed].file_size().ceil_div(job.block_size)
+  lost = -job.gain_over(old_job, changed)
+  var pattern: Pattern = [], kept: Size = 0, dropped = 0
+  pattern.reserve(before.size)
+  for slot, owner in before {
+    invariant pattern.size == slot and kept <= count and 0 <= dropped <= lost
+    invariant kept + dropped == blocks_in(order_of(before[..slot]), changed)
+    invariant is_kept_so_far(job, order_of(before[..slot]), order_of(pattern), changed, kept)
+    invariant lost > 0 or pattern == before[..slot]
+
+    proof layout.starts_order(before, slot + 1)
+    if owner != changed {
+      pattern.push(owner)
+    } else if dropped < lost
+        and (kept == count
+          or old_block(job, old_job, changed, kept) is some(block) and block > kept + dropped) {
+      pattern.push(none)
+      dropped += 1
+    } else {
+      pattern.push(owner)
+      kept += 1
+    }
+  }
+
+  pattern
+}
+
+// Returns the home of each block of each plane. None is over `overhang` slots past the filled ones.
+fn home_slots(
+  job: Job,
+  old_job: Job,
+  before: [PlaneNumber?],
+  changed: PlaneNumber,
+  limits: [Int],
+  overhang: Size,
+) -> List<List<Size>> {
+  proved require can_mend(job, old_job, before, changed), limits.size == job.planes.size
+  proved require every limit in limits { 0 <= limit <= 2 * Size.largest() }
+  claim has_slots(job, result)
+
+  var homes = List.filled(job.planes.size, List<Size>()), vacant = List<Size>()
+  for slot, owner in before {
+    invariant every plane, slots in homes {
+      slots.size == blocks_in(order_of(before[..slot]), plane) and every at in slots { at < slot }
+    }
+
+    proof layout.starts_order(before, slot + 1)
+    if owner is some(plane) { homes[plane].push(slot) }
+    if owner is none or owner == changed { vacant.push(slot) }
+  }
+
+  proof order.counts_every_block(old_job, order_of(before))
+  starts = band_starts(old_job, homes)
+  vacant.retain(slot => slot < starts[job.band_count] + overhang)
+  usable = usable_counts(old_job, changed, homes, limits, starts, vacant)
+  homes[changed] = new_homes(job, old_job, changed, homes[changed], starts, vacant, usable)
+  homes
+}
+
+// Returns the slot that the press has got to as it begins each band, and then as it ends the job.
+fn band_starts(job: Job, slots: [List<Size>]) -> List<Size> {
+  proved require has_slots(job, slots)
+  proved require every each in slots {
+    every slot in each { slot < Size.largest() }
+  }
+
+  claim result.size == job.band_count + 1
+
+  var starts = List.filled(job.band_count + 1, Size(0))
+  for plane, demand in job.planes {
+    for band, offset in demand.offsets {
+      needed = offset.ceil_div(job.block_size)
+      if needed > 0 {
+        starts[band] = max(starts[band], slots[plane][needed - 1] + 1)
+      }
+    }
+  }
+
+  starts
+}
+
+// For each band, counts the vacant slots that the press can reach without reading more of the other
+// planes than it did before, or than their limits allow.
+fn usable_counts(
+  job: Job,
+  changed: PlaneNumber,
+  homes: [List<Size>],
+  limits: [Int],
+  starts: [Size],
+  vacant: [Size],
+) -> List<Size> {
+  require limits.size == job.planes.size, starts.size == job.band_count + 1
+  proved require has_slots(job, homes), every limit in limits { 0 <= limit <= 2 * Size.largest() }
+  claim result.size == job.band_count
+
+  var counts = List<Size>(), reached = 0, count = 0
+  for band in 0..job.band_count {
+    var overflow = Size.largest()
+    for plane, demand in job.planes {
+      fitting = demand.offsets[band] + limits[plane]
+      if plane != changed and fitting < demand.file_size() {
+        overflow = min(overflow, homes[plane][fitting / job.block_size])
+      }
+    }
+
+    reached = max(reached, starts[band + 1])
+    while count < vacant.size and vacant[count] <= min(reached, overflow) {
+      reached = max(reached, vacant[count] + 1)
+      count += 1
+    }
+
+    counts.push(count)
+  }
+
+  counts
+}
+
+// Gives each of the changed plane's blocks the slot of its old block, or else the start of its
+// band, but none later than the last vacant slot that's in time for it. Blocks that have none in
+// time get slot 0, and so go as early as their buffer allows.
+fn new_homes(
+  job: Job,
+  old_job: Job,
+  changed: PlaneNumber,
+  old_slots: [Size],
+  starts: [Size],
+  vacant: [Size],
+  usable: [Size],
+) -> List<Size> {
+  require changed < job.planes.size, usable.size == job.band_count, starts.size > job.band_count
+  proved require job.planes.size == old_job.planes.size,
+    old_slots.size == old_job.blocks_of(changed)
+  proved require job.block_size == old_job.block_size, job.band_count == old_job.band_count
+  claim result.size == job.blocks_of(changed)
+
+  demand = job.planes[changed]
+  var slots = List.filled(demand.file_size().ceil_div(job.block_size), Size(0)), left = vacant.size
+  for index in reverse 0..slots.size {
+    band = demand.band_at(index * job.block_size)
+    left = min(left, usable[band])
+    if left == 0 { break }
+    left -= 1
+    wanted =
+      old_block(job, old_job, changed, index).map(block => old_slots[block]) else starts[band]
+    slots[index] = min(wanted, vacant[left])
+  }
+
+  slots
+}
+
+// Says which of a plane's old blocks had the place on the page that one of its new ones has, or
+// returns none if that part of the band is new. It takes the nearest, since always rounding down
+// would let a run of small edits herd the spare slots along the bundle.
+fn old_block(job: Job, old_job: Job, plane: PlaneNumber, index: Size) -> Size? {
+  proved require plane < job.planes.size == old_job.planes.size, index < job.blocks_of(plane)
+  proved require job.block_size == old_job.block_size, job.band_count == old_job.band_count
+  claim if result is some(block) { block < old_job.blocks_of(plane) }
+
+  (now, was) = (job.planes[plane], old_job.planes[plane])
+  start = index * job.block_size
+  band = now.band_at(start)
+  block = (was.offsets[band] + start - now.offsets[band] + job.block_size / 2) / job.block_size
+  if block < was.offsets[band + 1].ceil_div(job.block_size) { block } else { none }
+}
