@@ -3,7 +3,8 @@ import ./layout { Layout }
 import ./samples { SmallBand, SmallBlockSize, SmallNeed, can_print, job_of, needs_of }
 
 // Mends plane 1 of a bundle whose blocks are one byte each. A picture has a for plane 0, b for
-// plane 1 and so on, and a dot for a spare slot.
+// plane 1 and so on, and a dot for a spare slot. The old b had a block in each band, and any left
+// over in the first.
 fn mended_picture(picture: Str, needs: [List<Size>], headroom: Size) -> Text {
   require picture.count("a") == needs[0].sum(), picture.count("c") == (needs.get(2)?.sum() else 0)
   require picture.size >= needs.flatten().sum()
@@ -62,7 +63,7 @@ test "a mended pattern has every block, and prints within its headroom" (
   slot_count = max(before.size, job.block_count()) + rng.below(4)
   while before.size < slot_count { before.insert(rng.below(before.size + 1), none) }
 
-  pattern = mended(job, old_job, before, changed, headroom)
+  pattern = mended(job, old_job, before, changed, headroom, has_empty_piece: rng.below(2) == 0)
   order = pattern.filter_map(owner => owner)
   expect pattern.size == before.size and order.sorted() == fresh_order(job).sorted()
   limits = smallest_buffers(job, fresh_order(job)).map(fresh => Size(fresh + headroom * size))
@@ -80,9 +81,6 @@ test "a plane with the same needs moves nothing, and costs no buffer" (
   before = Layout.spread(order, List.filled_by(order.size * 4 / 3, at => Size(at))).pattern
 
   pattern = mended(job, job, before, changed, headroom)
-  for slot, owner in before {
-    if owner is not none and owner != changed { expect pattern[slot] == owner }
-  }
-
+  expect pattern == before
   expect smallest_buffers(job, pattern.filter_map(owner => owner)) == smallest_buffers(job, order)
 }
