@@ -20,11 +20,10 @@ fn in_old_slots(job: Job, old_job: Job, before: [PlaneNumber?], changed: PlaneNu
     invariant lost > 0 or pattern == before[..slot]
 
     proof layout.starts_order(before, slot + 1)
+    prove blocks_in(order_of(before[..slot + 1]), changed) <= count + lost
     if owner != changed {
       pattern.push(owner)
-    } else if dropped < lost
-        and (kept == count
-          or old_block(job, old_job, changed, kept) is some(block) and block > kept + dropped) {
+    } else if dropped < lost and (kept == count or is_cut(job, old_job, changed, kept, dropped)) {
       pattern.push(none)
       dropped += 1
     } else {
@@ -34,6 +33,15 @@ fn in_old_slots(job: Job, old_job: Job, before: [PlaneNumber?], changed: PlaneNu
   }
 
   pattern
+}
+
+// Whether more than `dropped` of a plane's old blocks have been cut from the page before a new one.
+fn is_cut(job: Job, old_job: Job, plane: PlaneNumber, index: Size, dropped: Size) -> Bool {
+  proved require plane < job.planes.size == old_job.planes.size, index < job.blocks_of(plane)
+  proved require job.block_size == old_job.block_size, job.band_count == old_job.band_count
+
+  band = job.planes[plane].band_at(index * job.block_size)
+  old_block(job, old_job, plane, index, band) is some(block) and block > index + dropped
 }
 
 // Returns the home of each block of each plane. None is over `overhang` slots past the filled ones.
@@ -62,7 +70,7 @@ fn home_slots(
 
   proof order.counts_every_block(old_job, order_of(before))
   starts = band_starts(old_job, homes)
-  vacant.retain(slot => slot < starts[job.band_count] + overhang)
+  vacant.truncate(vacant.partition_point(slot => slot < starts[job.band_count] + overhang))
   usable = usable_counts(old_job, changed, homes, limits, starts, vacant)
   homes[changed] = new_homes(job, old_job, changed, homes[changed], starts, vacant, usable)
   homes
@@ -146,30 +154,39 @@ fn new_homes(
 
   demand = job.planes[changed]
   var slots = List.filled(demand.file_size().ceil_div(job.block_size), Size(0)), left = vacant.size
+  var band = job.band_count
   for index in reverse 0..slots.size {
-    band = demand.band_at(index * job.block_size)
+    invariant 0 <= band <= job.band_count
+    invariant band == job.band_count or index * job.block_size < demand.offsets[band + 1]
+
+    while demand.offsets[band] > index * job.block_size {
+      decreases band
+
+      band -= 1
+    }
+
     left = min(left, usable[band])
     if left == 0 { break }
     left -= 1
     wanted =
-      old_block(job, old_job, changed, index).map(block => old_slots[block]) else starts[band]
+      old_block(job, old_job, changed, index, band).map(block => old_slots[block]) else starts[band]
     slots[index] = min(wanted, vacant[left])
   }
 
   slots
 }
 
-// Says which of a plane's old blocks had the place on the page that one of its new ones has, or
-// returns none if that part of the band is new. It takes the nearest, since always rounding down
-// would let a run of small edits herd the spare slots along the bundle.
-fn old_block(job: Job, old_job: Job, plane: PlaneNumber, index: Size) -> Size? {
+// Says which of a plane's old blocks had the place where a new one begins in `band`, or returns
+// none if that part of the band is new. It takes the nearest, since always rounding down would let
+// a run of small edits herd the spare slots along the bundle.
+fn old_block(job: Job, old_job: Job, plane: PlaneNumber, index: Size, band: Size) -> Size? {
   proved require plane < job.planes.size == old_job.planes.size, index < job.blocks_of(plane)
+  proved require band < job.band_count, job.planes[plane].offsets[band] <= index * job.block_size
   proved require job.block_size == old_job.block_size, job.band_count == old_job.band_count
   claim if result is some(block) { block < old_job.blocks_of(plane) }
 
   (now, was) = (job.planes[plane], old_job.planes[plane])
-  start = index * job.block_size
-  band = now.band_at(start)
-  block = (was.offsets[band] + start - now.offsets[band] + job.block_size / 2) / job.block_size
+  offset = was.offsets[band] + index * job.block_size - now.offsets[band]
+  block = (offset + job.block_size / 2) / job.block_size
   if block < was.offsets[band + 1].ceil_div(job.block_size) { block } else { none }
 }
