@@ -28,7 +28,7 @@ None.
 - On a crowded disk, a weave gets fewer spare blocks than were asked for. If no free stretch is long enough, it uses the fewest that are, and a stream seeks forward between them.
 - A stream may begin with a seek, even a backward one. From band 0, the head starts at the bundle's first block, spare or not. From a later band, it starts at the first block that it has to read.
 - A stream is refused, in this order, if there's no such bundle, or if it's to begin later than just past the last band.
-- A replaced plane keeps the blocks that it had for each part of the page. It takes spare ones near where it has grown, and leaves some where it has shrunk.
+- A replaced plane keeps the blocks that it had for each part of the page. It takes the nearest spare ones where it has grown, and leaves some where it has shrunk.
 - If a piece of a bundle has only spare blocks, using them could cost a seek. There, a plane that needs no more blocks stays in its old ones, even if buffers then grow as far as the headroom. One that grows takes the spare blocks before the last filled one first.
 - In a replacement, a slot that several planes could take goes to the block that's due first.
 - A bundle that outgrows its spare blocks in a replacement, with another file just after it, is moved whole, so that it needs no seek.

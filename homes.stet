@@ -44,14 +44,14 @@ fn is_cut(job: Job, old_job: Job, plane: PlaneNumber, index: Size, dropped: Size
   old_block(job, old_job, plane, index, band) is some(block) and block > index + dropped
 }
 
-// Returns the home of each block of each plane. None is over `overhang` slots past the filled ones.
+// Returns the home of each block of each plane.
 fn home_slots(
   job: Job,
   old_job: Job,
   before: [PlaneNumber?],
   changed: PlaneNumber,
   limits: [Int],
-  overhang: Size,
+  has_empty_piece: Bool,
 ) -> List<List<Size>> {
   proved require can_mend(job, old_job, before, changed), limits.size == job.planes.size
   proved require every limit in limits { 0 <= limit <= 2 * Size.largest() }
@@ -70,9 +70,15 @@ fn home_slots(
 
   proof order.counts_every_block(old_job, order_of(before))
   starts = band_starts(old_job, homes)
-  vacant.truncate(vacant.partition_point(slot => slot < starts[job.band_count] + overhang))
+
+  // A stream might have to seek to a slot after the last filled one.
+  if has_empty_piece {
+    vacant.truncate(vacant.partition_point(slot => slot < starts[job.band_count]))
+  }
+
+  wanted = wanted_slots(job, old_job, changed, homes[changed], starts, vacant)
   usable = usable_counts(old_job, changed, homes, limits, starts, vacant)
-  homes[changed] = new_homes(job, old_job, changed, homes[changed], starts, vacant, usable)
+  homes[changed] = timely_slots(job, changed, wanted, vacant, usable)
   homes
 }
 
@@ -134,22 +140,17 @@ fn usable_counts(
   counts
 }
 
-// Gives each of the changed plane's blocks the slot of its old block, or else the start of its
-// band, but none later than the last vacant slot that's in time for it. Blocks that have none in
-// time get slot 0, and so go as early as their buffer allows.
-fn new_homes(
+// Gives the changed plane's blocks the wanted slots, but none a later one than the last vacant slot
+// that's in time for it. Blocks that are left without one get slot 0, and so go as early as their
+// buffer allows.
+fn timely_slots(
   job: Job,
-  old_job: Job,
   changed: PlaneNumber,
-  old_slots: [Size],
-  starts: [Size],
+  wanted: [Size],
   vacant: [Size],
   usable: [Size],
 ) -> List<Size> {
-  require changed < job.planes.size, usable.size == job.band_count, starts.size > job.band_count
-  proved require job.planes.size == old_job.planes.size,
-    old_slots.size == old_job.blocks_of(changed)
-  proved require job.block_size == old_job.block_size, job.band_count == old_job.band_count
+  require changed < job.planes.size, usable.size == job.band_count
   claim result.size == job.blocks_of(changed)
 
   demand = job.planes[changed]
@@ -168,17 +169,89 @@ fn new_homes(
     left = min(left, usable[band])
     if left == 0 { break }
     left -= 1
-    wanted =
-      old_block(job, old_job, changed, index, band).map(block => old_slots[block]) else starts[band]
-    slots[index] = min(wanted, vacant[left])
+
+    // There are too few wanted slots only if every vacant one is among them.
+    slots[index] = min(wanted.get(index) else vacant[left], vacant[left])
   }
 
   slots
 }
 
+// Picks a vacant slot for each of the changed plane's blocks, as far as they go. That's the slot of
+// its old block if it can have that, or else the one that's left nearest to its place in its band.
+fn wanted_slots(
+  job: Job,
+  old_job: Job,
+  changed: PlaneNumber,
+  old_slots: [Size],
+  starts: [Size],
+  vacant: [Size],
+) -> List<Size> {
+  require changed < job.planes.size, starts.size > job.band_count
+  proved require job.planes.size == old_job.planes.size,
+    old_slots.size == old_job.blocks_of(changed)
+  proved require job.block_size == old_job.block_size, job.band_count == old_job.band_count
+
+  offsets = job.planes[changed].offsets
+  var is_kept = List.filled(old_slots.size, false), places = List<Size>()
+  for band in 0..job.band_count {
+    (start, end) = (offsets[band], offsets[band + 1])
+    for index in start.ceil_div(job.block_size)..end.ceil_div(job.block_size) {
+      match old_block(job, old_job, changed, index, band) {
+        some(block) if not is_kept[block] => is_kept[block] = true
+        some(block) => places.push(min(max(old_slots[block], starts[band]), starts[band + 1]))
+        none => places.push(starts[band + 1])
+      }
+    }
+  }
+
+  var unused = List<Size>(), next = 0
+  for slot in vacant {
+    is_old = next < old_slots.size and old_slots[next] == slot
+    if not (is_old and is_kept[next]) { unused.push(slot) }
+    if is_old { next += 1 }
+  }
+
+  without(vacant, left_over(unused, places))
+}
+
+// Gives each place in turn the nearest of these slots, and returns those that are left.
+fn left_over(slots: [Size], places: [Size]) -> List<Size> {
+  var behind = List<Size>(), next = 0
+  for place in places {
+    invariant 0 <= next <= slots.size
+
+    while next < slots.size and slots[next] < place {
+      behind.push(slots[next])
+      next += 1
+    }
+
+    if next < slots.size
+        and (behind.is_empty() or slots[next] - place < place - behind[behind.size - 1]) {
+      next += 1
+    } else {
+      _ = behind.pop()
+    }
+  }
+
+  behind.extend(slots[next..])
+  behind
+}
+
+// Returns the slots that aren't in `left_out`, which has some of them in the same order.
+fn without(slots: [Size], left_out: [Size]) -> List<Size> {
+  var others = List<Size>(), next = 0
+  others.reserve(slots.size)
+  for slot in slots {
+    if left_out.get(next) == slot { next += 1 } else { others.push(slot) }
+  }
+
+  others
+}
+
 // Says which of a plane's old blocks had the place where a new one begins in `band`, or returns
-// none if that part of the band is new. It takes the nearest, since always rounding down would let
-// a run of small edits herd the spare slots along the bundle.
+// none if that part of the band is new. It goes by the nearest, both ways, since otherwise a run of
+// small edits would herd the spare slots along the bundle.
 fn old_block(job: Job, old_job: Job, plane: PlaneNumber, index: Size, band: Size) -> Size? {
   proved require plane < job.planes.size == old_job.planes.size, index < job.blocks_of(plane)
   proved require band < job.band_count, job.planes[plane].offsets[band] <= index * job.block_size
@@ -186,7 +259,8 @@ fn old_block(job: Job, old_job: Job, plane: PlaneNumber, index: Size, band: Size
   claim if result is some(block) { block < old_job.blocks_of(plane) }
 
   (now, was) = (job.planes[plane], old_job.planes[plane])
-  offset = was.offsets[band] + index * job.block_size - now.offsets[band]
-  block = (offset + job.block_size / 2) / job.block_size
-  if block < was.offsets[band + 1].ceil_div(job.block_size) { block } else { none }
+  shift = was.offsets[band] - now.offsets[band]
+  if index * job.block_size + shift >= was.offsets[band + 1] + job.block_size / 2 { return none }
+  block = index + shift.sign() * ((shift.abs() + (job.block_size - 1) / 2) / job.block_size)
+  if block * job.block_size < was.file_size() { block } else { none }
 }

@@ -9,10 +9,11 @@
 // no more blocks, where a spare slot could cost a seek.
 //
 // Otherwise every block has a home slot. For the other planes that's where the block is now. For
-// the new one it's where the old plane had that part of the page, unless that's too late, so that
-// the spare slots stay where they are. One pass then plays the press, and gives each slot to a
-// block whose home has been reached, and whose buffer has room for it. A block that loses its home
-// pushes its plane's next blocks along, until a spare slot takes up the difference.
+// the new one it's where the old plane had that part of the page, or the nearest spare slot, unless
+// that's too late. So the other spare slots stay where they are. One pass then plays the press, and
+// gives each slot to a block whose home has been reached, and whose buffer has room for it. A block
+// that loses its home pushes its plane's next blocks along, until a spare slot takes up the
+// difference.
 
 must only panic explicitly
 
@@ -61,10 +62,7 @@ pub fn mended(
     if every plane, size in sizes { size <= limits[plane] } { return kept }
   }
 
-  // Later bands will want the slots after the last filled one. So the plane has homes there only
-  // for the blocks that it has gained, and for none if that could cost a seek.
-  overhang = if has_empty_piece { 0 } else { max(job.gain_over(old_job, changed), 0) }
-  homes = home_slots(job, old_job, before, changed, limits, overhang)
+  homes = home_slots(job, old_job, before, changed, limits, has_empty_piece)
   pattern = played(job, before, changed, homes, limits)
   proof keeps_headroom(job, order_of(pattern), limits, headroom, before.size)
   pattern

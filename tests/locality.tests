@@ -103,6 +103,39 @@ test "after small corrections, the spare blocks are still spread, and an edit is
   expect disturbed_by(edit volume, plane, 1).size <= (4 + 3 + 1) * slots_per_spare
 }
 
+test "making and undoing a tiny edit, again and again, doesn't herd the spare blocks" (seed: u32) {
+  var rng = random.new(seed)
+  var (volume, planes) = long_page(edit rng, has_text: true)
+  before = spares_before(volume)
+  (band, added) = (rng.below(band_count), 1 + rng.below(block_size))
+  for step in 0..20 {
+    planes[3].needs[band] += if step % 2 == 0 { added } else { -added }
+    _ = replace_ink(edit volume, planes[3])
+  }
+
+  for address, count in spares_before(volume) { expect (count - before[address]).abs() <= 2 }
+}
+
+test "a page of text keeps spare blocks all along it when every band is redrawn 100 times" {
+  var rng = random.new(1), volume = Volume(block_size, 2000)
+  var black = Plane { file: "k", needs: List.filled(100, Size(10 * block_size)) }
+  volume.write("k", List.filled(black.needs.sum(), u8(0)))
+  volume.weave("page", [black])
+  for _ in 0..100 {
+    for edit need in black.needs { need = 9 * block_size + rng.below(2 * block_size + 1) }
+    _ = replace_ink(edit volume, black)
+  }
+
+  black.needs.fill(10 * block_size)
+  _ = replace_ink(edit volume, black)
+
+  // Each third of the page had 16 or 17 spare blocks, and still has half of them.
+  addresses = volume.addresses_of("k")
+  for third in 0..3 {
+    expect addresses.count(address => address / 350 == third) <= 350 - 8
+  }
+}
+
 test "a plane that shrinks moves no other" (seed: u32) {
   var rng = random.new(seed)
   var (volume, planes) = long_page(edit rng)

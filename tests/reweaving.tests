@@ -72,7 +72,7 @@ test "a plane that needs no more blocks stays out of an empty piece of its bundl
   _ = replace_with(edit volume, "kA||CDE")
   expect picture(volume) == "kkx.xkkk" and seeks_to_stream(edit volume, "page") == 1
 
-  (text, expected) = each(("kAB||DE", "kkx.xkkk"), ("kAB||D", "kkx.xkk"))
+  (text, expected) = each(("kAB||DE", "kkx.xkkk"), ("kAB||D", "kkx.xkk"), ("k||CDE", "k.x.xkkk"))
   _ = replace_with(edit volume, text)
   expect picture(volume) == expected and seeks_to_stream(edit volume, "page") == 1
 }
