@@ -1,7 +1,7 @@
 # Notes
 
 ## Open questions
-None.
+- Should a replacement that weaves its bundle afresh leave free blocks after it, as a band's move does? Rule 13 would be safer, but the bundle would more often be split, so today it doesn't. On a disk that's in small pieces, a job with a spare percent of 0 is woven afresh by most replacements that need a new block, and the next band then often moves it again.
 
 ## Rules that always hold
 1. Each file reads back exactly as it was written, alone or in its bundle, whatever is done to the other files.
@@ -28,10 +28,9 @@ None.
 - On a crowded disk, a weave gets fewer spare blocks than were asked for. If no free stretch is long enough, it uses the fewest that are, and a stream seeks forward between them.
 - A stream may begin with a seek, even a backward one. From band 0, the head starts at the bundle's first block, spare or not. From a later band, it starts at the first block that it has to read.
 - A stream is refused, in this order, if there's no such bundle, or if it's to begin later than just past the last band.
-- A replaced plane keeps the blocks that it had for each part of the page. It takes the nearest spare ones where it has grown, and leaves some where it has shrunk.
 - If a piece of a bundle has only spare blocks, using them could cost a seek. There, a plane that needs no more blocks stays in its old ones, even if buffers then grow as far as the headroom. One that grows takes the spare blocks before the last filled one first.
 - In a replacement, a slot that several planes could take goes to the block that's due first.
-- A bundle that outgrows its spare blocks in a replacement, with another file just after it, is moved whole, so that it needs no seek.
+- A bundle that outgrows its spare blocks in a replacement, with another file just after it, is moved whole, so that it needs no seek, if a free stretch holds both it and its room.
 - In a stream, the head glides over spare blocks and those that only earlier bands need, however many, which counts as neither a read nor a seek. It glides only within the piece where it already is.
 - Starting a bundle is refused, in this order, if the bundle exists, no file is named, a file is named twice or already exists, or too few blocks are free for the room. The room is chosen as a weave chooses its blocks.
 - A band is refused, in this order, if there's no such bundle, the number of planes is wrong, or the free blocks and all the bundle's empty ones are too few.

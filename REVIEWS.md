@@ -1,5 +1,7 @@
 # Reviews
 
+The four bugs in the two reviews of 2027-01-07 have since been fixed, and their questions settled.
+
 ## 2027-01-07, at 5b97ba4
 Two bugs, both in where blocks go. I found no wrong byte, wrong buffer size, lost block or panic.
 
