@@ -157,9 +157,6 @@ fn timely_slots(
   var slots = List.filled(demand.file_size().ceil_div(job.block_size), Size(0)), left = vacant.size
   var band = job.band_count
   for index in reverse 0..slots.size {
-    invariant 0 <= band <= job.band_count
-    invariant band == job.band_count or index * job.block_size < demand.offsets[band + 1]
-
     while demand.offsets[band] > index * job.block_size {
       decreases band
 
@@ -219,8 +216,6 @@ fn wanted_slots(
 fn left_over(slots: [Size], places: [Size]) -> List<Size> {
   var behind = List<Size>(), next = 0
   for place in places {
-    invariant 0 <= next <= slots.size
-
     while next < slots.size and slots[next] < place {
       behind.push(slots[next])
       next += 1

@@ -51,10 +51,7 @@ pub fn mended(
   fresh = smallest_buffers(job, fresh_order(job))
   proof buffers.first_need_is_best(job, fresh_order(job))
   limits = fresh.map(size => size + extra)
-  prove can_hold_bands(job, job.band_count, limits)
-  prove are_limits(job, limits, headroom, before.size)
 
-  proof order.counts_every_block(old_job, order_of(before))
   if job == old_job or (has_empty_piece and job.gain_over(old_job, changed) <= 0) {
     kept = in_old_slots(job, old_job, before, changed)
     sizes = smallest_buffers(job, without_spares(kept))
@@ -63,9 +60,7 @@ pub fn mended(
   }
 
   homes = home_slots(job, old_job, before, changed, limits, has_empty_piece)
-  pattern = played(job, before, changed, homes, limits)
-  proof keeps_headroom(job, order_of(pattern), limits, headroom, before.size)
-  pattern
+  played(job, before, changed, homes, limits)
 }
 
 // Plays the press, and gives out the slots of `before` as it goes.

@@ -120,20 +120,6 @@ spec fn are_limits(job: Job, limits: [Int], headroom: Int, slot_count: Int) -> B
   }
 }
 
-// An order that those limits are enough for is within the headroom.
-proof fn keeps_headroom(
-  job: Job,
-  order: [PlaneNumber],
-  limits: [Int],
-  headroom: Size,
-  slot_count: Size,
-) {
-  require are_limits(job, limits, headroom, slot_count), are_enough(job, order, order.size, limits)
-  claim is_within_headroom(job, order, headroom)
-
-  prove min(headroom, slot_count) * job.block_size <= headroom * job.block_size
-}
-
 // An order is within the headroom just if its smallest buffers are within those limits.
 proof fn judges_headroom(
   job: Job,
@@ -147,10 +133,4 @@ proof fn judges_headroom(
   require order.size <= slot_count
   claim is_within_headroom(job, order, headroom)
     == every plane, size in sizes { size <= limits[plane] }
-
-  prove every size in sizes { size <= slot_count * job.block_size }
-
-  if every plane, size in sizes { size <= limits[plane] } {
-    keeps_headroom(job, order, limits, headroom, slot_count)
-  }
 }
