@@ -1,4 +1,4 @@
-// Takes jobs band by band. Most disks have 20 blocks of 4 bytes, as in the ticket's cases.
+// Takes jobs band by band. Most disks have 20 blocks of 4 bytes.
 
 import weave { Plane, Volume }
 import ../samples { SmallBand, SmallBlockSize, needs_of }

@@ -1,7 +1,7 @@
-// Picks streams up from a band. Most disks have 20 blocks of 4 bytes, as in the ticket's cases.
+// Picks streams up from a band. Most disks have 20 blocks of 4 bytes.
 
 import weave { Band, Meter, Plane, Volume }
-import ./shop { picture, write_planes }
+import ./shop { Jam, metered_stream, picture, write_planes }
 
 fn sky_page() -> Volume {
   var volume = Volume(4, 20)
@@ -18,11 +18,10 @@ fn describe(band: Band) -> Text {
   "{band.number}: {planes.join(",")}"
 }
 
-// Streams the page from a reset of the meter.
+// Describes each band of a metered stream of the page.
 fn bands_from(edit volume: Volume, first_band: Size) -> List<Text> {
   var bands = List<Text>()
-  volume.reset_meter()
-  volume.stream("page", band => bands.push(describe(band)), first_band)
+  metered_stream(edit volume, "page", band => bands.push(describe(band)), first_band)
   bands
 }
 
@@ -55,8 +54,6 @@ test "a later band is refused, after a missing bundle, and nothing changes" {
   expect volume.stream("other", _ => { printed += 1 }, first_band) fails :no_such_bundle("other")
   expect printed == 0 and volume == before
 }
-
-data Jam { band: Size }
 
 test "a job is picked up from the band where the press failed" {
   var volume = sky_page(), handed_over = List<Size>()
@@ -128,13 +125,6 @@ test "a job can be picked up between two of its bands" {
   expect volume.meter() == Meter { blocks_read: 2 }
 }
 
-// Streams the page from a reset of the meter, and returns what that cost.
-fn cost_from(edit volume: Volume, first_band: Size) -> Meter {
-  volume.reset_meter()
-  volume.stream("page", _ => {}, first_band)
-  volume.meter()
-}
-
 test "a stream that's picked up seeks only to the pieces where it reads" {
   var volume = Volume(4, 20)
   volume.start_bundle("page", ["c", "k"], spare_percent: 0)
@@ -146,7 +136,7 @@ test "a stream that's picked up seeks only to the pieces where it reads" {
 
   expect volume.addresses_of("c") == [0, 3, 5, 7] and volume.addresses_of("k") == [1]
   (first_band, blocks_read, seeks) = each((3, 2, 1), (2, 3, 2), (1, 4, 3), (0, 5, 3))
-  expect cost_from(edit volume, first_band) == Meter { blocks_read, seeks }
+  expect metered_stream(edit volume, "page", _ => {}, first_band) == Meter { blocks_read, seeks }
 }
 
 test "the last bands of a long job in 600 pieces take a seek each" {
@@ -160,7 +150,7 @@ test "the last bands of a long job in 600 pieces take a seek each" {
     volume.add_band("two", [ink[..]])
   }
 
-  expect cost_from(edit volume, 599) == Meter { blocks_read: 31, seeks: 1 }
-  expect cost_from(edit volume, 590) == Meter { blocks_read: 301, seeks: 10 }
-  expect cost_from(edit volume, 0) == Meter { blocks_read: 18_001, seeks: 599 }
+  for (first_band, blocks_read, seeks) in [(599, 31, 1), (590, 301, 10), (0, 18_001, 599)] {
+    expect metered_stream(edit volume, "page", _ => {}, first_band) == Meter { blocks_read, seeks }
+  }
 }

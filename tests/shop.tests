@@ -1,6 +1,9 @@
 // Helpers for the tests that use the package as a caller would.
 
-import weave { Plane, Volume }
+import weave { Band, Meter, Plane, Volume }
+
+// What a press fails with.
+pub data Jam { band: Size }
 
 // Writes each text as a file that's named for its first letter, and has a band after each bar.
 pub fn write_planes(edit volume: Volume, texts: [Str]) -> List<Plane> {
@@ -38,12 +41,23 @@ pub fn streamed(edit volume: Volume, name: Str) -> List<Text> {
   texts
 }
 
-// Streams a bundle from a reset of the meter, and counts its seeks, which have to be forward.
-pub fn seeks_to_stream(edit volume: Volume, name: Str) -> Int {
+// Streams a bundle from a reset of the meter, and returns what that cost.
+pub fn metered_stream(
+  edit volume: Volume,
+  name: Str,
+  print: fn(Band),
+  first_band: Size = 0,
+) -> ignorable Meter {
   volume.reset_meter()
-  volume.stream(name, _ => {})
-  expect volume.meter().backward_seeks == 0
-  volume.meter().seeks
+  volume.stream(name, print, first_band)
+  volume.meter()
+}
+
+// Counts the seeks of a whole stream, which have to be forward.
+pub fn seeks_to_stream(edit volume: Volume, name: Str) -> Int {
+  meter = metered_stream(edit volume, name, _ => {})
+  expect meter.backward_seeks == 0
+  meter.seeks
 }
 
 pub fn replace_with(edit volume: Volume, text: Str, headroom: Size = 4) -> Size {

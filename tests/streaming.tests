@@ -1,5 +1,5 @@
 import weave { Meter, Volume }
-import ./shop { streamed, write_planes }
+import ./shop { Jam, streamed, write_planes }
 
 test "a bundle streams band by band, without a seek" {
   var volume = Volume(2, 30)
@@ -27,8 +27,6 @@ test "a blank page still has its bands" {
   volume.stream("page", band => numbers.push(band.number))
   expect numbers == [0, 1] and volume.buffer_sizes("page") == [0]
 }
-
-data Jam { band: Int }
 
 test "a failure in the press stops the stream" {
   var volume = Volume(1, 9)
