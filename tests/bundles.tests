@@ -1,5 +1,5 @@
 import weave { Plane, Volume }
-import ./shop { picture, write_planes }
+import ./shop { picture, solid_ink, write_planes }
 
 test "weaving interleaves the files, even on a full disk, and each still reads back" {
   var volume = Volume(2, 8)
@@ -54,7 +54,8 @@ test "a bundle that makes no sense is refused, and changes nothing" {
 
 test "unless the caller says otherwise, there are five spare blocks for every hundred" {
   var volume = Volume(1, 2000)
-  volume.write("k", List.filled(1000, u8(0)))
-  volume.weave("page", [Plane { file: "k", needs: [1000] }])
+  black = Plane { file: "k", needs: [1000] }
+  volume.write("k", solid_ink(black))
+  volume.weave("page", [black])
   expect volume.free_blocks() == 950
 }

@@ -1,7 +1,7 @@
 // Corrects black on a page that has a photo above 500 bands of text, and then adds a logo to cyan.
 
 import weave { Plane, Volume }
-import ./shop { replace_ink, seeks_to_stream }
+import ./shop { replace_ink, seeks_to_stream, weave_ink }
 
 const block_size = 4096
 
@@ -22,11 +22,7 @@ fn photo_above_text(is_taken_by_bands: Bool = false) -> (Volume, List<Plane>) {
       volume.add_band("page", planes.map(plane => ink[..plane.needs[band]]))
     }
   } else {
-    for plane in planes {
-      volume.write(plane.file, List.filled(plane.needs.sum(), u8(0)))
-    }
-
-    volume.weave("page", planes)
+    weave_ink(edit volume, planes)
   }
 
   (volume, planes)

@@ -2,7 +2,7 @@
 
 import random
 import weave { Plane, Volume }
-import ./shop { replace_ink }
+import ./shop { replace_ink, weave_ink }
 
 const block_size = 16
 const band_count = 300
@@ -22,10 +22,9 @@ fn long_page(edit rng: random.Rng, has_text: Bool = false) -> (Volume, List<Plan
       List.filled_by(band_count, _ => Size(if is_steady { rate } else { rng.below(2 * rate) }))
     if has_text and file != "k" { needs[text_start..text_start + 200].fill(0) }
     planes.push(Plane { file, needs })
-    volume.write(file, List.filled(needs.sum(), u8(0)))
   }
 
-  volume.weave("page", planes)
+  weave_ink(edit volume, planes)
   volume.write("x", "This keeps the bundle from growing.")
   (volume, planes)
 }
@@ -38,7 +37,7 @@ fn address_of_band(planes: [Plane], band: Int) -> Int {
 // Replaces a plane, and returns where the blocks of the others that moved used to be.
 fn disturbed_by(edit volume: Volume, plane: Plane, headroom: Size) -> List<Int> {
   before = volume
-  volume.replace_plane(plane, List.filled(plane.needs.sum(), u8(1)), headroom)
+  _ = replace_ink(edit volume, plane, headroom)
   var addresses = List<Int>()
   for file in volume.files_of("page").filter(file => file != plane.file) {
     now = volume.addresses_of(file)
@@ -119,8 +118,7 @@ test "making and undoing a tiny edit, again and again, doesn't herd the spare bl
 test "a page of text keeps spare blocks all along it when every band is redrawn 100 times" {
   var rng = random.new(1), volume = Volume(block_size, 2000)
   var black = Plane { file: "k", needs: List.filled(100, Size(10 * block_size)) }
-  volume.write("k", List.filled(black.needs.sum(), u8(0)))
-  volume.weave("page", [black])
+  weave_ink(edit volume, [black])
   for _ in 0..100 {
     for edit need in black.needs { need = 9 * block_size + rng.below(2 * block_size + 1) }
     _ = replace_ink(edit volume, black)

@@ -1,5 +1,8 @@
 import weave { Plane, Volume }
-import ./shop { picture, plane_of, replace_with, seeks_to_stream, streamed, write_planes }
+import ./shop {
+  picture, plane_of, replace_ink, replace_with, seeks_to_stream, solid_ink, streamed, weave_ink,
+  write_planes,
+}
 
 fn woven(block_count: Size, spare_percent: Int) -> Volume {
   var volume = Volume(1, block_count)
@@ -114,8 +117,7 @@ test "a replacement that's refused changes nothing" {
 
 test "a blank page can be given ink" {
   var volume = Volume(1, 9)
-  volume.write("k", "")
-  volume.weave("page", [Plane { file: "k", needs: [0, 0] }])
+  weave_ink(edit volume, [Plane { file: "k", needs: [0, 0] }])
   expect replace_with(edit volume, "k|AB") == 0
   expect streamed(edit volume, "page") == ["k|AB"]
 }
@@ -126,17 +128,16 @@ test "on a long page, an edit moves only the blocks near it" {
   var volume = Volume(16, 12_000), planes = List<Plane>()
   for number, file in ["c", "m", "y", "k"] {
     planes.push(Plane { file, needs: List.filled(1000, Size(30 + 5 * number)) })
-    volume.write(file, List.filled(planes[number].needs.sum(), u8(number)))
   }
 
-  volume.weave("page", planes)
+  weave_ink(edit volume, planes)
   volume.write("x", "This keeps the bundle from growing.")
   before = volume
 
   // Ten blocks' worth is added over ten bands. Every 20 blocks are followed by a spare one.
   start = min(band, 990)
   for edit need in planes[3].needs[start..start + 10] { need += 16 }
-  volume.replace_plane(planes[3], List.filled(planes[3].needs.sum(), u8(3)), headroom)
+  _ = replace_ink(edit volume, planes[3], headroom)
 
   edited_at = before.addresses_of("k")[band * 45 / 16]
   for file in ["c", "m", "y"] {
@@ -150,12 +151,11 @@ test "on a long page, an edit moves only the blocks near it" {
 test "unless the caller says otherwise, another plane's buffer may grow by four blocks" {
   var volume = Volume(1, 100)
   planes = ["c", "k"].map(file => Plane { file, needs: List.filled(20, Size(1)) })
-  for plane in planes { volume.write(plane.file, List.filled(20, u8(0))) }
-  volume.weave("page", planes, spare_percent: 0)
+  weave_ink(edit volume, planes, spare_percent: 0)
 
   // The first band has to wait for ten more blocks of black, while cyan's go by.
   var heavier = copy planes[1]
   heavier.needs[0] += 10
-  volume.replace_plane(heavier, List.filled(30, u8(0)))
+  volume.replace_plane(heavier, solid_ink(heavier))
   expect volume.buffer_sizes("page")[0] == 1 + 4
 }

@@ -2,7 +2,7 @@
 
 import random
 import weave { Plane, Volume }
-import ./shop { picture, replace_with, seeks_to_stream, streamed }
+import ./shop { picture, replace_ink, replace_with, seeks_to_stream, streamed }
 
 test "a replacement with the same needs leaves the room for the bands to come" {
   var volume = Volume(4, 20)
@@ -79,8 +79,8 @@ test "a replacement draws on the room just as it would on free blocks" (seed: u3
       band_count += 1
     } else {
       plane = Plane { file: "k", needs: List.filled_by(band_count, _ => Size(rng.below(10))) }
-      (ink, headroom) = ("K".repeat(plane.needs.sum()), rng.below(5))
-      expect roomy.replace_plane(plane, ink, headroom) == bare.replace_plane(plane, ink, headroom)
+      headroom = rng.below(5)
+      expect replace_ink(edit roomy, plane, headroom) == replace_ink(edit bare, plane, headroom)
     }
 
     expect picture(roomy) == picture(bare)

@@ -1,6 +1,7 @@
-// Helpers for the tests that use the package as a caller would.
+// Helpers for the tests that use the package as a caller would. They have defaults of their own, so
+// a test of one of the package's defaults has to make that call itself.
 
-import weave { Band, Meter, Plane, Volume }
+import weave { Band, Meter, Plane, SparePercent, Volume }
 
 // What a press fails with.
 pub data Jam { band: Size }
@@ -64,7 +65,16 @@ pub fn replace_with(edit volume: Volume, text: Str, headroom: Size = 4) -> Size 
   volume.replace_plane(plane_of(text), text.replace("|", ""), headroom)
 }
 
+// Returns as many bytes as a plane needs, for a test that only cares where they go.
+pub fn solid_ink(plane: Plane) -> List<u8> { List.filled(plane.needs.sum(), u8(0xff)) }
+
+// Writes each plane as solid ink, and weaves them as "page".
+pub fn weave_ink(edit volume: Volume, planes: [Plane], spare_percent: SparePercent = 5) {
+  for plane in planes { volume.write(plane.file, solid_ink(plane)) }
+  volume.weave("page", planes, spare_percent)
+}
+
 // Replaces a plane by solid ink.
 pub fn replace_ink(edit volume: Volume, plane: Plane, headroom: Size = 4) -> Size {
-  volume.replace_plane(plane, List.filled(plane.needs.sum(), u8(0xff)), headroom)
+  volume.replace_plane(plane, solid_ink(plane), headroom)
 }

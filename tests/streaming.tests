@@ -1,5 +1,5 @@
-import weave { Meter, Volume }
-import ./shop { Jam, streamed, write_planes }
+import weave { Meter, Plane, Volume }
+import ./shop { Jam, streamed, weave_ink, write_planes }
 
 test "a bundle streams band by band, without a seek" {
   var volume = Volume(2, 30)
@@ -22,8 +22,7 @@ test "on a fragmented disk, the head still only goes forward" {
 
 test "a blank page still has its bands" {
   var volume = Volume(512, 0), numbers = List<Int>()
-  volume.write("k", "")
-  volume.weave("page", [weave.Plane { file: "k", needs: [0, 0] }])
+  weave_ink(edit volume, [Plane { file: "k", needs: [0, 0] }])
   volume.stream("page", band => numbers.push(band.number))
   expect numbers == [0, 1] and volume.buffer_sizes("page") == [0]
 }
@@ -42,7 +41,6 @@ test "a failure in the press stops the stream" {
 
 test "a blank page is woven without setting memory aside for a block" {
   var volume = Volume(Size.largest(), 0)
-  volume.write("k", "")
-  volume.weave("page", [weave.Plane { file: "k", needs: [0] }])
+  weave_ink(edit volume, [Plane { file: "k", needs: [0] }])
   expect streamed(edit volume, "page") == [""]
 }
