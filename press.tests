@@ -5,15 +5,26 @@ import ./order { fresh_order }
 import ./samples { SmallBand, SmallBlockSize, blocks_from, job_of, needs_of }
 
 // A shuffled order has planes that run far ahead, which is what makes the rings wrap around.
+fn job_with_order(
+  block_size: Int,
+  needs: [List<Size>],
+  edit rng: random.Rng,
+  is_shuffled: Bool,
+) -> (Job, List<PlaneNumber>) {
+  job = job_of(block_size, needs)
+  var order = fresh_order(job)
+  if is_shuffled { rng.shuffle(edit order) }
+  (job, order)
+}
+
 test "any order streams exactly through its smallest buffers, from any band" (
   size: SmallBlockSize,
   bands: List<SmallBand>,
   seed: u8,
 ) {
   needs = needs_of(bands)
-  job = job_of(size, needs)
-  var order = fresh_order(job), rng = random.new(seed)
-  if each(false, true) { rng.shuffle(edit order) }
+  var rng = random.new(seed)
+  (job, order) = job_with_order(size, needs, edit rng, is_shuffled: each(false, true))
 
   layout = Layout.spread(order, List.filled_by(order.size * 5 / 4, at => Size(at)))
   files = needs.map(each_band => List.filled_by(each_band.sum(), _ => u8(rng.below(256))))
@@ -50,9 +61,8 @@ test "a stream seeks once to each piece where it reads, and to no other" (
   seed: u8,
 ) {
   needs = needs_of(bands)
-  job = job_of(size, needs)
-  var order = fresh_order(job), rng = random.new(seed)
-  if each(false, true) { rng.shuffle(edit order) }
+  var rng = random.new(seed)
+  (job, order) = job_with_order(size, needs, edit rng, is_shuffled: each(false, true))
 
   // A block that isn't the bundle's lies between each piece and the next.
   var addresses = List<Size>(), piece_of = Map<Size, Int>(), piece = 0
