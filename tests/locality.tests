@@ -1,8 +1,9 @@
-// Edits a few bands of a long page, and checks how far the other planes are disturbed.
+// Edits a few bands of a long page, and checks how far the other planes are disturbed, both by that
+// edit and by the next.
 
 import random
 import weave { Plane, Volume }
-import ./shop { replace_ink, weave_ink }
+import ./shop { replace_ink, seeks_to_stream, weave_ink }
 
 const block_size = 16
 const band_count = 300
@@ -47,6 +48,32 @@ fn disturbed_by(edit volume: Volume, plane: Plane, headroom: Size) -> List<Int> 
   }
 
   addresses
+}
+
+test "on a long page, an edit moves only the blocks near it" {
+  band = each(0, 500, 999)
+  headroom = each(0, 4)
+  var volume = Volume(block_size, 12_000), planes = List<Plane>()
+  for number, file in ["c", "m", "y", "k"] {
+    planes.push(Plane { file, needs: List.filled(1000, Size(30 + 5 * number)) })
+  }
+
+  weave_ink(edit volume, planes)
+  volume.write("x", "This keeps the bundle from growing.")
+  before = volume
+
+  // Ten blocks' worth is added over ten bands.
+  start = min(band, 990)
+  for edit need in planes[3].needs[start..start + 10] { need += block_size }
+  _ = replace_ink(edit volume, planes[3], headroom)
+
+  edited_at = before.addresses_of("k")[band * 45 / block_size]
+  for file in ["c", "m", "y"] {
+    now = volume.addresses_of(file)
+    for index, address in before.addresses_of(file) {
+      if (address - edited_at).abs() > 11 * slots_per_spare { expect now[index] == address }
+    }
+  }
 }
 
 test "an edit disturbs no more of the bundle than it takes to find spare blocks" (seed: u32) {
@@ -192,4 +219,65 @@ test "after any edits, other planes move only if the headroom leaves no other wa
     limits = fresh.buffer_sizes("page").map(size => size + headroom * block_size)
     expect has_moved != can_leave_others(before, planes, changed, limits)
   }
+}
+
+// The remaining tests correct black on a page of a real size, and then add a logo in another ink.
+const photo_block_size = 4096
+
+// What an ink needs in each band that has any of it.
+const full_band = 10 * photo_block_size
+
+// Makes a page that has 100 bands of all four inks, and then 500 of black alone.
+fn photo_above_text(is_taken_by_bands: Bool = false) -> (Volume, List<Plane>) {
+  planes = ["c", "m", "y", "k"].map(file => {
+    needs = List.filled_by(600, band => Size(if file == "k" or band < 100 { full_band } else { 0 }))
+    Plane { file, needs }
+  })
+
+  var volume = Volume(photo_block_size, 30_000)
+  if is_taken_by_bands {
+    ink = List.filled(full_band, u8(0))
+    volume.start_bundle("page", planes.map(plane => plane.file))
+    for band in 0..600 {
+      volume.add_band("page", planes.map(plane => ink[..plane.needs[band]]))
+    }
+  } else {
+    weave_ink(edit volume, planes)
+  }
+
+  (volume, planes)
+}
+
+fn add_logo(edit volume: Volume, take cyan: Plane, first_band: Size) -> Size {
+  for edit need in cyan.needs[first_band..first_band + 20] { need += photo_block_size }
+  replace_ink(edit volume, cyan)
+}
+
+test "a correction with the same needs moves no block, and nor does a logo after it" {
+  (is_taken_by_bands, logo_band) = each((false, 150), (true, 150), (false, 550))
+  var (volume, planes) = photo_above_text(is_taken_by_bands)
+  if logo_band == 550 { volume.write("x", "This keeps the bundle from growing.") }
+  addresses = planes.map(plane => volume.addresses_of(plane.file))
+
+  expect replace_ink(edit volume, planes[3]) == 0
+  expect planes.map(plane => volume.addresses_of(plane.file)) == addresses
+  expect add_logo(edit volume, planes[0], logo_band) == 0
+  expect seeks_to_stream(edit volume, "page") == 0
+}
+
+test "a logo is still local after a correction whose needs differ a little" {
+  (band, change) = each((20, 300), (300, 300), (300, -4096))
+  var (volume, planes) = photo_above_text()
+  planes[3].needs[band] += change
+  expect replace_ink(edit volume, planes[3]) <= 300
+  expect add_logo(edit volume, planes[0], 150) <= 300
+}
+
+// The logo's first blocks lie hundreds of black ones before the band that needs them.
+test "a correction leaves the spare blocks that lie before an earlier logo" {
+  var (volume, planes) = photo_above_text()
+  expect add_logo(edit volume, planes[0], 550) == 0
+  planes[3].needs[300] += 300
+  expect replace_ink(edit volume, planes[3]) == 0
+  expect add_logo(edit volume, planes[1], 400) == 0
 }

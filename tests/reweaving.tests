@@ -1,7 +1,9 @@
+// Replaces planes and reweaves bundles on small disks. locality.tests checks how far an edit
+// reaches on a long page.
+
 import weave { Plane, Volume }
 import ./shop {
-  picture, plane_of, replace_ink, replace_with, seeks_to_stream, solid_ink, streamed, weave_ink,
-  write_planes,
+  picture, plane_of, replace_with, seeks_to_stream, solid_ink, streamed, weave_ink, write_planes,
 }
 
 fn woven(block_count: Size, spare_percent: Int) -> Volume {
@@ -120,32 +122,6 @@ test "a blank page can be given ink" {
   weave_ink(edit volume, [Plane { file: "k", needs: [0, 0] }])
   expect replace_with(edit volume, "k|AB") == 0
   expect streamed(edit volume, "page") == ["k|AB"]
-}
-
-test "on a long page, an edit moves only the blocks near it" {
-  band = each(0, 500, 999)
-  headroom = each(0, 4)
-  var volume = Volume(16, 12_000), planes = List<Plane>()
-  for number, file in ["c", "m", "y", "k"] {
-    planes.push(Plane { file, needs: List.filled(1000, Size(30 + 5 * number)) })
-  }
-
-  weave_ink(edit volume, planes)
-  volume.write("x", "This keeps the bundle from growing.")
-  before = volume
-
-  // Ten blocks' worth is added over ten bands. Every 20 blocks are followed by a spare one.
-  start = min(band, 990)
-  for edit need in planes[3].needs[start..start + 10] { need += 16 }
-  _ = replace_ink(edit volume, planes[3], headroom)
-
-  edited_at = before.addresses_of("k")[band * 45 / 16]
-  for file in ["c", "m", "y"] {
-    now = volume.addresses_of(file)
-    for index, address in before.addresses_of(file) {
-      if (address - edited_at).abs() > 11 * 21 { expect now[index] == address }
-    }
-  }
 }
 
 test "unless the caller says otherwise, another plane's buffer may grow by four blocks" {
