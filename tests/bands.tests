@@ -1,8 +1,8 @@
 // Takes jobs band by band. Most disks have 20 blocks of 4 bytes.
 
-import weave { Plane, Volume }
+import weave { Meter, Plane, Volume }
 import ../samples { SmallBand, SmallBlockSize, needs_of }
-import ./shop { picture, seeks_to_stream, streamed }
+import ./shop { bands_from, picture, seeks_to_stream, streamed }
 
 test "a bundle starts with empty files and no bands" {
   var volume = Volume(4, 20)
@@ -151,6 +151,33 @@ test "a band that's refused changes nothing, and one that only fits behind moves
   volume.remove("x")
   expect volume.add_band("page", ["!"]) == 3
   expect volume.read("c") == "sky.sea.sun.!".bytes and volume.addresses_of("c") == [0, 1, 2, 3]
+}
+
+test "a full disk takes the bands that fit in the planes' last blocks" {
+  var volume = Volume(4, 2)
+  volume.start_bundle("page", ["c", "k"], spare_percent: 5)
+  volume.add_band("page", ["sky", "dark"])
+  expect volume.free_blocks() == 0
+
+  volume.reset_meter()
+  expect volume.add_band("page", ["", ""]) == 0 and volume.meter() == Meter {}
+  expect volume.add_band("page", ["!", ""]) == 0
+  expect volume.meter().blocks_read == 1 and volume.meter().blocks_written == 1
+  expect volume.add_band("page", ["!", ""]) fails :disk_full(1)
+
+  expect bands_from(edit volume, 1) == ["1: ,", "2: !,"] and volume.meter().blocks_read == 1
+  expect volume.buffer_sizes("page") == [4, 4]
+}
+
+test "the files of a bundle that's ended can be woven again, in another order and other bands" {
+  var volume = Volume(4, 20)
+  volume.start_bundle("page", ["c", "k"], room: 10, spare_percent: 0)
+  for _ in 0..2 { volume.add_band("page", ["cyan", "dark"]) }
+  volume.unbundle("page")
+  expect volume.free_blocks() == 16
+
+  volume.weave("page", ["k", "c"].map(file => Plane { file, needs: [8] }), spare_percent: 0)
+  expect picture(volume) == "kkcc" and volume.buffer_sizes("page") == [8, 8]
 }
 
 test "after every band, a job is as if it had been written whole and woven" (

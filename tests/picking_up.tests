@@ -1,7 +1,7 @@
 // Picks streams up from a band. Most disks have 20 blocks of 4 bytes.
 
-import weave { Band, Meter, Plane, Volume }
-import ./shop { Jam, metered_stream, picture, write_planes }
+import weave { Meter, Plane, Volume }
+import ./shop { Jam, bands_from, describe, metered_stream, picture, write_planes }
 
 fn sky_page() -> Volume {
   var volume = Volume(4, 20)
@@ -10,19 +10,6 @@ fn sky_page() -> Volume {
   planes = [Plane { file: "c", needs: [8, 4, 4] }, Plane { file: "k", needs: [4, 0, 4] }]
   volume.weave("page", planes, spare_percent: 0)
   volume
-}
-
-// Shows a band's number, and then its planes with a comma between them.
-fn describe(band: Band) -> Text {
-  planes = List.filled_by(band.plane_count(), plane => band.plane(plane).utf8_lossy())
-  "{band.number}: {planes.join(",")}"
-}
-
-// Describes each band of a metered stream of the page.
-fn bands_from(edit volume: Volume, first_band: Size) -> List<Text> {
-  var bands = List<Text>()
-  metered_stream(edit volume, "page", band => bands.push(describe(band)), first_band)
-  bands
 }
 
 test "a stream begins with the band that's asked for, and reads only what it needs" {

@@ -1,9 +1,10 @@
 // Replaces planes and reweaves bundles on small disks. locality.tests checks how far an edit
 // reaches on a long page.
 
-import weave { Plane, Volume }
+import weave { Meter, Plane, Volume }
 import ./shop {
-  picture, plane_of, replace_with, seeks_to_stream, solid_ink, streamed, weave_ink, write_planes,
+  metered_stream, picture, plane_of, replace_with, seeks_to_stream, solid_ink, streamed, weave_ink,
+  write_planes,
 }
 
 fn woven(block_count: Size, spare_percent: Int) -> Volume {
@@ -29,6 +30,15 @@ test "with no headroom, the other plane gives way, but only as far as the next s
   expect streamed(edit volume, "page") == ["c|1|2|3", "kW|X|Y|Z"]
 }
 
+test "a plane with the same needs stays where it is until the headroom is too small" {
+  var volume = woven(9, 0)
+  expect replace_with(edit volume, "kA|B|C|D") == 0 and volume.buffer_sizes("page") == [2, 2]
+  expect replace_with(edit volume, "kA|B|C|D", headroom: 1) == 0
+  expect picture(volume) == "ckckckckk"
+  expect replace_with(edit volume, "kA|B|C|D", headroom: 0) == 3
+  expect picture(volume) == "ckkckckck" and volume.buffer_sizes("page") == [1, 2]
+}
+
 test "a bundle grows into the free blocks just after it" {
   var volume = woven(20, 0)
   expect replace_with(edit volume, "k|A|B|CDE") == 0
@@ -41,6 +51,19 @@ test "a bundle that's hemmed in is woven afresh where there's room" {
   expect replace_with(edit volume, "k|AA|B|C") == 4
   expect picture(volume) == "........xckckkckck" and volume.free_blocks() == 10
   expect streamed(edit volume, "page") == ["c|1|2|3", "k|AA|B|C"]
+}
+
+test "a replacement that moves its bundle doesn't look for free blocks after it" {
+  var volume = Volume(1, 20)
+  volume.start_bundle("page", ["k"], spare_percent: 0)
+  volume.add_band("page", ["AB"])
+  for (file, text) in [("x", "1"), ("a", "123"), ("y", "1")] { volume.write(file, text) }
+  volume.remove("a")
+
+  expect volume.replace_plane(Plane { file: "k", needs: [3] }, "abc") == 0
+  expect picture(volume) == "..xkkky"
+  expect volume.add_band("page", ["D"]) == 0 and picture(volume) == "..xkkkyk"
+  expect metered_stream(edit volume, "page", _ => {}) == Meter { blocks_read: 4, seeks: 1 }
 }
 
 // The move leaves the bundle a spare block beyond x.
@@ -101,6 +124,15 @@ test "a fresh weave undoes the drift, and frees what a shrunken plane left" {
   expect volume.free_blocks() == 0
   volume.reweave("page")
   expect picture(volume) == "ckccc" and volume.free_blocks() == 4
+}
+
+test "finishing frees what a shrunken plane left at the end, and reweaving frees the rest" {
+  var volume = woven(20, 0)
+  expect replace_with(edit volume, "k||B|") == 0
+  expect picture(volume) == "ckc.ckc" and volume.free_blocks() == 12
+  expect volume.finish_bundle("page") == 1
+  expect volume.reweave("page") == 3
+  expect picture(volume) == "ckcckc" and volume.free_blocks() == 14
 }
 
 test "a replacement that's refused changes nothing" {

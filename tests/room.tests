@@ -100,3 +100,13 @@ test "on a crowded disk, a bundle that's woven afresh loses none of its room" {
 
   expect replace_with(edit volume, "kAB") == 0 and volume.free_blocks() == 0
 }
+
+test "a plane that grows takes only what it needs of a large room" {
+  var volume = Volume(4, 20_000)
+  volume.start_bundle("page", ["c", "k"], room: 5000, spare_percent: 0)
+  for _ in 0..2 { volume.add_band("page", ["cyan", "dark"]) }
+
+  expect replace_ink(edit volume, Plane { file: "k", needs: [4, 8] }) == 0
+  expect picture(volume) == "ckckk" and volume.free_blocks() == 15_000
+  expect volume.finish_bundle("page") == 4995
+}

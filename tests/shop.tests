@@ -61,6 +61,19 @@ pub fn seeks_to_stream(edit volume: Volume, name: Str) -> Int {
   meter.seeks
 }
 
+// Shows a band's number, and then its planes with a comma between them.
+pub fn describe(band: Band) -> Text {
+  planes = List.filled_by(band.plane_count(), plane => band.plane(plane).utf8_lossy())
+  "{band.number}: {planes.join(",")}"
+}
+
+// Describes each band of a metered stream of "page".
+pub fn bands_from(edit volume: Volume, first_band: Size) -> List<Text> {
+  var bands = List<Text>()
+  metered_stream(edit volume, "page", band => bands.push(describe(band)), first_band)
+  bands
+}
+
 pub fn replace_with(edit volume: Volume, text: Str, headroom: Size = 4) -> Size {
   volume.replace_plane(plane_of(text), text.replace("|", ""), headroom)
 }
