@@ -193,7 +193,7 @@ fn checked_demand(plane: Plane, file_size: Size, band_count: Size) -> Demand fai
 fn release_files(edit space: Space, files: Map<Text, File>, names: [Text], job: Job) {
   proved require are_apart(files, names), names.size == job.planes.size
   proved require every plane, name in names {
-    files[name].blocks.size == job.blocks_of(plane) and are_used(files[name].blocks, space)
+    files[name].blocks.size == job.block_count_of(plane) and are_used(files[name].blocks, space)
   }
 
   claim space.block_count == old space.block_count and space.free_count >= job.total_blocks()

@@ -5,9 +5,9 @@ part of mend
 // Leaves the changed plane in its old slots, but for those where the page has lost blocks of it.
 fn in_old_slots(job: Job, old_job: Job, before: [PlaneNumber?], changed: PlaneNumber) -> Pattern {
   proved require can_mend(job, old_job, before, changed)
-  proved require job.blocks_of(changed) <= old_job.blocks_of(changed)
+  proved require job.block_count_of(changed) <= old_job.block_count_of(changed)
   claim result.size == before.size and has_every_block(job, order_of(result))
-  claim if job.blocks_of(changed) == old_job.blocks_of(changed) { result == before }
+  claim if job.block_count_of(changed) == old_job.block_count_of(changed) { result == before }
 
   count = job.planes[changed].file_size().ceil_div(job.block_size)
   lost = -job.gain_over(old_job, changed)
@@ -37,7 +37,7 @@ fn in_old_slots(job: Job, old_job: Job, before: [PlaneNumber?], changed: PlaneNu
 
 // Whether more than `dropped` of a plane's old blocks have been cut from the page before a new one.
 fn is_cut(job: Job, old_job: Job, plane: PlaneNumber, index: Size, dropped: Size) -> Bool {
-  proved require plane < job.planes.size == old_job.planes.size, index < job.blocks_of(plane)
+  proved require plane < job.planes.size == old_job.planes.size, index < job.block_count_of(plane)
   proved require job.block_size == old_job.block_size, job.band_count == old_job.band_count
 
   band = job.planes[plane].band_at(index * job.block_size)
@@ -151,7 +151,7 @@ fn timely_slots(
   usable: [Size],
 ) -> List<Size> {
   require changed < job.planes.size, usable.size == job.band_count
-  claim result.size == job.blocks_of(changed)
+  claim result.size == job.block_count_of(changed)
 
   demand = job.planes[changed]
   var slots = List.filled(demand.file_size().ceil_div(job.block_size), Size(0)), left = vacant.size
@@ -186,7 +186,7 @@ fn wanted_slots(
 ) -> List<Size> {
   require changed < job.planes.size, starts.size > job.band_count
   proved require job.planes.size == old_job.planes.size,
-    old_slots.size == old_job.blocks_of(changed)
+    old_slots.size == old_job.block_count_of(changed)
   proved require job.block_size == old_job.block_size, job.band_count == old_job.band_count
 
   offsets = job.planes[changed].offsets
@@ -248,10 +248,10 @@ fn without(slots: [Size], left_out: [Size]) -> List<Size> {
 // none if that part of the band is new. It goes by the nearest, both ways, since otherwise a run of
 // small edits would herd the spare slots along the bundle.
 fn old_block(job: Job, old_job: Job, plane: PlaneNumber, index: Size, band: Size) -> Size? {
-  proved require plane < job.planes.size == old_job.planes.size, index < job.blocks_of(plane)
+  proved require plane < job.planes.size == old_job.planes.size, index < job.block_count_of(plane)
   proved require band < job.band_count, job.planes[plane].offsets[band] <= index * job.block_size
   proved require job.block_size == old_job.block_size, job.band_count == old_job.band_count
-  claim if result is some(block) { block < old_job.blocks_of(plane) }
+  claim if result is some(block) { block < old_job.block_count_of(plane) }
 
   (now, was) = (job.planes[plane], old_job.planes[plane])
   shift = was.offsets[band] - now.offsets[band]

@@ -64,7 +64,7 @@ pub fn Job.empty(block_size: BlockSize, plane_count: Size) -> Job {
   Job { block_size, band_count: 0, planes: List.filled(plane_count, Demand { offsets: [0] }) }
 }
 
-pub spec fn Job.blocks_of(self, plane: Int) -> Int {
+pub spec fn Job.block_count_of(self, plane: Int) -> Int {
   (@planes.get(plane)?.file_size() else 0).ceil_div(@block_size)
 }
 
@@ -89,7 +89,7 @@ pub fn Job.block_count(self) -> Size {
 // Counts the blocks that a plane has gained since `before`, which is negative if it has lost some.
 pub fn Job.gain_over(self, before: Job, plane: PlaneNumber) -> Int {
   require plane < @planes.size, plane < before.planes.size
-  claim result == @blocks_of(plane) - before.blocks_of(plane)
+  claim result == @block_count_of(plane) - before.block_count_of(plane)
 
   @planes[plane].file_size().ceil_div(@block_size)
     - before.planes[plane].file_size().ceil_div(before.block_size)

@@ -44,7 +44,7 @@ pub spec fn Layout.blocks_of(self, owner: PlaneNumber?) -> [Address] {
 }
 
 // Whether the same slots are filled as in `before`, by the same planes.
-pub spec fn Layout.keeps_blocks(self, before: Layout) -> Bool {
+pub spec fn Layout.keeps_filled_slots(self, before: Layout) -> Bool {
   order_of(@pattern) == order_of(before.pattern)
     and @filled_end == before.filled_end
     and @addresses[..@filled_end] == before.addresses[..@filled_end]
@@ -124,7 +124,7 @@ pub fn Layout.spare_addresses(self) -> List<Address> {
 // Adds slots to the room.
 pub fn Layout.add_room(edit self, addresses: [Address]) {
   proved require ascends(@addresses + addresses)
-  claim @addresses == old @addresses + addresses and @keeps_blocks(old self)
+  claim @addresses == old @addresses + addresses and @keeps_filled_slots(old self)
 
   @addresses.extend(addresses)
   @pattern.grow_by(addresses.size, none)
@@ -181,7 +181,7 @@ pub fn Layout.fill_next(edit self, plane: PlaneNumber, leaves_spare: Bool) -> Ad
 pub fn Layout.split_off(edit self, start: Size) -> List<Address> {
   require @filled_end <= start <= @pattern.size
   claim @addresses == (old @addresses)[..start] and result == (old @addresses)[start..]
-  claim @keeps_blocks(old self)
+  claim @keeps_filled_slots(old self)
 
   @room_start = min(@room_start, start)
   @pattern.truncate(start)
@@ -194,7 +194,7 @@ pub fn Layout.split_off(edit self, start: Size) -> List<Address> {
 pub fn Layout.set_pattern(edit self, take pattern: Pattern) {
   require pattern.size == @pattern.size
   claim @pattern == pattern and @addresses == old @addresses and @room_start == pattern.size
-  claim if pattern == old @pattern { @keeps_blocks(old self) }
+  claim if pattern == old @pattern { @keeps_filled_slots(old self) }
 
   @filled_end = filled_end_of(pattern)
   @room_start = pattern.size

@@ -98,7 +98,7 @@ fn played(
         decreases before.size - pattern.size
 
         spec placed = order_of(pattern)
-        prove blocks_in(placed, waiting) < job.blocks_of(waiting)
+        prove blocks_in(placed, waiting) < job.block_count_of(waiting)
         proof order.is_no_longer_than_job(job, placed)
         slot = pattern.size
         proof layout.finds_slot(before, slot)

@@ -8,7 +8,7 @@ fn Bundle.move_files(self, edit disk: Disk, edit files: Map<Text, File>) -> igno
   proved require every address in @layout.addresses { address < disk.block_count }
   proved require are_apart(files, @files),
     every plane, name in @files {
-      files[name].blocks.size <= @job.blocks_of(plane)
+      files[name].blocks.size <= @job.block_count_of(plane)
         and every address in files[name].blocks { address < disk.block_count }
     }
 

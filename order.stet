@@ -58,7 +58,7 @@ pub spec fn has_last_band(job: Job, order: [PlaneNumber], end: Int) -> Bool {
     and every plane, demand in job.planes {
       plane >= end
         or blocks_in(order, plane)
-          == job.blocks_of(plane) - demand.offsets[job.band_count - 1].ceil_div(job.block_size)
+          == job.block_count_of(plane) - demand.offsets[job.band_count - 1].ceil_div(job.block_size)
     }
 }
 

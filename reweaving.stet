@@ -96,12 +96,12 @@ fn Bundle.mend(edit self, edit space: Space, old_job: Job, changed: PlaneNumber,
   claim has_traded(old space, space, old @layout.addresses, @layout.addresses)
   claim has_every_block(@job, order_of(@layout.pattern))
   claim is_within_headroom(@job, order_of(@layout.pattern), headroom)
-  claim if @job.blocks_of(changed) <= old_job.blocks_of(changed) {
+  claim if @job.block_count_of(changed) <= old_job.block_count_of(changed) {
     @layout.keeps_slots(old @layout) and space.free_count == old space.free_count
   }
 
   claim if @job == old_job and is_within_headroom(@job, order_of(old @layout.pattern), headroom) {
-    @layout.keeps_blocks(old @layout)
+    @layout.keeps_filled_slots(old @layout)
   }
 
   // The room counts as free blocks here, or the plane would drift into it.

@@ -26,7 +26,7 @@ spec fn Bundle.can_grow(
     and are_apart(files, @files)
     and every plane, name in @files {
       files[name].blocks == @layout.blocks_of(plane)
-        and files[name].blocks.size == @job.blocks_of(plane)
+        and files[name].blocks.size == @job.block_count_of(plane)
         and are_used(files[name].blocks, space)
         and files[name].size == @job.planes[plane].file_size()
         and files[name].size + needs[plane] <= Size.largest()

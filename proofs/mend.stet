@@ -4,7 +4,8 @@ part of mend
 
 // Whether there's a slot for each block of each plane.
 spec fn has_slots(job: Job, slots: [List<Size>]) -> Bool {
-  slots.size == job.planes.size and every plane, each in slots { each.size == job.blocks_of(plane) }
+  slots.size == job.planes.size
+    and every plane, each in slots { each.size == job.block_count_of(plane) }
 }
 
 // An order has `count` blocks of the changed plane, and as many of each other as `before` does.
@@ -23,7 +24,7 @@ spec fn is_kept_so_far(
 // Each plane has a lane, with a home for each of its blocks.
 spec fn Pass.is_valid(self) -> Bool {
   @lanes.size == @job.planes.size
-    and every plane, lane in @lanes { lane.placed <= lane.homes.size == @job.blocks_of(plane) }
+    and every plane, lane in @lanes { lane.placed <= lane.homes.size == @job.block_count_of(plane) }
 }
 
 // Whether a plane has a block whose home has been reached, and room for it.

@@ -63,7 +63,7 @@ spec fn are_moves_so_far(
 proof fn lists_planes(layout: Layout, job: Job) {
   require has_every_block(job, order_of(layout.pattern))
   claim every plane in 0..job.planes.size {
-    layout.blocks_of(plane).size == job.blocks_of(plane)
+    layout.blocks_of(plane).size == job.block_count_of(plane)
       and ascends(layout.blocks_of(plane))
       and (every address in layout.blocks_of(plane) { layout.addresses.has(address) })
       and are_disjoint(layout.blocks_of(plane), layout.blocks_of(none))
@@ -79,7 +79,7 @@ proof fn lists_planes(layout: Layout, job: Job) {
 
   lists_blocks(layout, none)
   prove every plane in 0..job.planes.size {
-    layout.blocks_of(plane).size == job.blocks_of(plane)
+    layout.blocks_of(plane).size == job.block_count_of(plane)
       and ascends(layout.blocks_of(plane))
       and (every address in layout.blocks_of(plane) { layout.addresses.has(address) })
       and every slot, address in layout.addresses {

@@ -49,7 +49,7 @@ proof fn one_more_is_woven(job: Job, order: [PlaneNumber], plane: PlaneNumber, b
 // An order that has every block is as long as its job.
 pub proof fn counts_every_block(job: Job, order: [PlaneNumber]) {
   require has_every_block(job, order)
-  claim every plane in 0..job.planes.size { blocks_in(order, plane) == job.blocks_of(plane) }
+  claim every plane in 0..job.planes.size { blocks_in(order, plane) == job.block_count_of(plane) }
   claim order.size == job.total_blocks()
 
   is_no_longer_than_job(job, order)
@@ -58,24 +58,24 @@ pub proof fn counts_every_block(job: Job, order: [PlaneNumber]) {
 // An order that has no plane's block twice is as long as its job only if it has them all.
 pub proof fn is_no_longer_than_job(job: Job, order: [PlaneNumber]) {
   require every plane in order { plane < job.planes.size }
-  require every plane in 0..job.planes.size { blocks_in(order, plane) <= job.blocks_of(plane) }
+  require every plane in 0..job.planes.size { blocks_in(order, plane) <= job.block_count_of(plane) }
   claim order.size <= job.total_blocks()
   claim (order.size == job.total_blocks())
-    == every plane in 0..job.planes.size { blocks_in(order, plane) == job.blocks_of(plane) }
+    == every plane in 0..job.planes.size { blocks_in(order, plane) == job.block_count_of(plane) }
 
   counts_first_planes(job, order, job.planes.size)
 }
 
 proof fn counts_first_planes(job: Job, order: [PlaneNumber], end: Int) {
   require 0 <= end <= job.planes.size
-  require every plane in 0..end { blocks_in(order, plane) <= job.blocks_of(plane) }
+  require every plane in 0..end { blocks_in(order, plane) <= job.block_count_of(plane) }
   decreases end
 
   spec placed = order.count(plane => plane < end)
   spec total = job.planes[..end].sum(demand => demand.file_size().ceil_div(job.block_size))
   claim placed <= total
   claim (placed == total)
-    == every plane in 0..end { blocks_in(order, plane) == job.blocks_of(plane) }
+    == every plane in 0..end { blocks_in(order, plane) == job.block_count_of(plane) }
 
   if end > 0 { counts_first_planes(job, order, end - 1) }
 }
@@ -97,7 +97,7 @@ pub proof fn one_more_band(
   claim if is_by_first_need(before, order) { is_by_first_need(job, longer) }
 
   counts_every_block(before, order)
-  prove every plane in 0..job.planes.size { blocks_in(longer, plane) == job.blocks_of(plane) }
+  prove every plane in 0..job.planes.size { blocks_in(longer, plane) == job.block_count_of(plane) }
   prove has_every_block(job, longer)
   counts_every_block(job, longer)
   prove every position in 0..longer.size {

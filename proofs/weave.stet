@@ -39,7 +39,7 @@ spec fn is_resized(before: Layout, after: Layout, space_before: Space, space: Sp
   has_traded(space_before, space, before.addresses, after.addresses)
     and are_used(after.addresses, space)
     and space.free_count + after.addresses.size == space_before.free_count + before.addresses.size
-    and after.keeps_blocks(before)
+    and after.keeps_filled_slots(before)
 }
 
 // Taking free blocks as room resizes a layout. An importer's brief search needs this as a lemma.
@@ -51,7 +51,7 @@ proof fn takes_room(
   room: [Address],
 ) {
   require are_used(before.addresses, space_before), space.has_taken(space_before, room)
-  require after.addresses == before.addresses + room, after.keeps_blocks(before)
+  require after.addresses == before.addresses + room, after.keeps_filled_slots(before)
   claim is_resized(before, after, space_before, space)
 
   prove every address: Address {
@@ -124,8 +124,8 @@ proof fn finds_bundle(volume: Volume, name: Text) {
       and bundle.job.total_blocks() <= bundle.layout.addresses.size <= volume.space.block_count
       and are_apart(volume.files, bundle.files)
       and every plane, each in bundle.files {
-        volume.files[each].blocks.size == bundle.job.blocks_of(plane)
-          and blocks_in(order_of(bundle.layout.pattern), plane) == bundle.job.blocks_of(plane)
+        volume.files[each].blocks.size == bundle.job.block_count_of(plane)
+          and blocks_in(order_of(bundle.layout.pattern), plane) == bundle.job.block_count_of(plane)
           and are_used(volume.files[each].blocks, volume.space)
       }
   }
@@ -384,7 +384,7 @@ proof fn stays_consistent_unbundled(
 }
 
 // Whether a file's blocks have the bytes that they had, wherever they now are.
-spec fn keeps_blocks(before: Volume, after: Volume, name: Text) -> Bool {
+spec fn keeps_bytes(before: Volume, after: Volume, name: Text) -> Bool {
   if before.files.get(name) is some(was) {
     after.files.get(name) is some(now)
       and now.size == was.size
@@ -398,7 +398,7 @@ spec fn keeps_blocks(before: Volume, after: Volume, name: Text) -> Bool {
 }
 
 proof fn keeps_contents(before: Volume, after: Volume, name: Text) {
-  require after.disk.block_size == before.disk.block_size, keeps_blocks(before, after, name)
+  require after.disk.block_size == before.disk.block_size, keeps_bytes(before, after, name)
   claim after.contents(name) == before.contents(name)
 
   if before.files.get(name) is some(was) and after.files.get(name) is some(now) {
@@ -446,7 +446,7 @@ spec fn is_moved(before: Volume, after: Volume, name: Text) -> Bool {
 proof fn move_keeps_files(before: Volume, after: Volume, name: Text, changed: Text?) {
   require is_moved(before, after, name)
   require every each in after.bundles[name].files {
-    each == changed or keeps_blocks(before, after, each)
+    each == changed or keeps_bytes(before, after, each)
   }
 
   claim every other: Text {

@@ -101,11 +101,13 @@ fn Shop.attempt(edit self, reasons: [Refusal], call: fn(edit Volume) fails Refus
 
 fn Shop.blocks_for(self, bytes: [u8]) -> Int { bytes.size.ceil_div(@block_size) }
 
-fn Shop.blocks_of(self, files: [Text]) -> Int { files.sum(name => @blocks_for(@files[name].bytes)) }
+fn Shop.block_count_of(self, files: [Text]) -> Int {
+  files.sum(name => @blocks_for(@files[name].bytes))
+}
 
 fn Shop.free_blocks(self) -> Int {
   loose = @files.filter((_, file) => file.bundle is none).keys()
-  @block_count - @blocks_of(loose) - @bundles.values().sum(bundle => bundle.slots)
+  @block_count - @block_count_of(loose) - @bundles.values().sum(bundle => bundle.slots)
 }
 
 fn Shop.random_bytes(edit self, size: Int) -> List<u8> {
@@ -218,7 +220,7 @@ fn Shop.replace(edit self, name: Str) {
   } else if file.bundle is some(bundle) {
     if file.needs.size != @files[name].needs.size { reasons.push(:wrong_band_count(name)) }
     if file.needs.sum() != file.bytes.size { reasons.push(:needs_differ_from_size(name)) }
-    spares = @bundles[bundle].slots - @blocks_of(@bundles[bundle].files)
+    spares = @bundles[bundle].slots - @block_count_of(@bundles[bundle].files)
     missing = @blocks_for(file.bytes) - @blocks_for(@files[name].bytes) - spares - @free_blocks()
     if missing > 0 { reasons.push(:disk_full(missing)) }
   } else {
@@ -348,7 +350,7 @@ fn Shop.add_band(edit self, name: Str) {
       rewritten += Int(bytes.size % @block_size != 0 and not band[plane].is_empty())
     }
 
-    missing = @blocks_of(files) + new_blocks - @bundles[name].slots - @free_blocks()
+    missing = @block_count_of(files) + new_blocks - @bundles[name].slots - @free_blocks()
     if missing > 0 { reasons.push(:disk_full(missing)) }
   }
 
@@ -408,11 +410,11 @@ fn Shop.moved_since(self, before: Volume, files: [Text]) -> Int {
 fn Shop.count_slots(edit self, name: Str) {
   taken = @free_blocks() - @volume.free_blocks()
   @bundles[name].slots += taken
-  expect @bundles[name].slots >= @blocks_of(@bundles[name].files)
+  expect @bundles[name].slots >= @block_count_of(@bundles[name].files)
 }
 
 fn Shop.share_of_slots(self, name: Str) -> Int {
-  (@blocks_of(@bundles[name].files) * (100 + @bundles[name].spare_percent)).ceil_div(100)
+  (@block_count_of(@bundles[name].files) * (100 + @bundles[name].spare_percent)).ceil_div(100)
 }
 
 fn Shop.check_files(edit self) {
@@ -431,7 +433,8 @@ fn Shop.check_files(edit self) {
   }
 
   addresses = @files.keys().flat_map(name => @volume.addresses_of(name))
-  expect Set.of(addresses).size == addresses.size and addresses.size == @blocks_of(@files.keys())
+  expect Set.of(addresses).size == addresses.size
+    and addresses.size == @block_count_of(@files.keys())
 }
 
 fn Shop.check_bundle(edit self, name: Str) {
