@@ -166,9 +166,7 @@ fn Volume.checked_job(self, planes: [Plane]) -> Job fails Refusal {
       seen.has(name) == any earlier in 0..done { planes[earlier].file == name }
     }
 
-    invariant every later in 0..done {
-      every earlier in 0..later { planes[earlier].file != planes[later].file }
-    }
+    invariant are_different(planes.map(each => each.file)[..done])
 
     file = @file(plane.file)
     if file.bundle is not none { fail :in_a_bundle(plane.file) }
@@ -217,18 +215,14 @@ fn release_files(edit space: Space, files: Map<Text, File>, names: [Text], job: 
 fn set_bundle(edit files: Map<Text, File>, names: [Text], bundle: Text?) {
   proved require every name in names { files.has(name) }
   claim every name in names { files.get(name) == File { ..(old files)[name], bundle } }
-  claim every other: Text {
-    names.has(other) or files.get(other) == (old files).get(other)
-  }
+  claim keeps_other_entries(old files, files, names)
 
   for done, name in names {
     invariant every earlier in names[..done] {
       files.get(earlier) == File { ..(old files)[earlier], bundle }
     }
 
-    invariant every other: Text {
-      names[..done].has(other) or files.get(other) == (old files).get(other)
-    }
+    invariant keeps_other_entries(old files, files, names[..done])
 
     files[name].bundle = bundle
   }

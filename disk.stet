@@ -165,9 +165,7 @@ pub fn Disk.read_blocks(edit self, addresses: [Address], offset: Size, edit out:
 pub fn Disk.write_blocks(edit self, addresses: [Address], bytes: [u8]) {
   proved require @fits(addresses, bytes.size)
   claim @bytes_in(addresses, bytes.size) == bytes
-  claim every other in 0..@block_count {
-    addresses.has(other) or @block(other) == (old self).block(other)
-  }
+  claim @keeps_other_blocks(old self, addresses)
 
   for index, address in addresses {
     invariant every at, byte in bytes {

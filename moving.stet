@@ -21,13 +21,8 @@ fn Bundle.move_files(self, edit disk: Disk, edit files: Map<Text, File>) -> igno
   }
 
   // Nothing outside the bundle changes.
-  claim every other: Text {
-    @files.has(other) or files.get(other) == (old files).get(other)
-  }
-
-  claim every address in 0..disk.block_count {
-    @layout.addresses.has(address) or disk.block(address) == (old disk).block(address)
-  }
+  claim keeps_other_entries(old files, files, @files)
+  claim disk.keeps_other_blocks(old disk, @layout.addresses)
 
   targets = @layout.blocks_by_plane(@files.size)
   proof lists_planes(@layout, @job)
@@ -75,18 +70,14 @@ fn set_blocks(edit files: Map<Text, File>, names: [Text], take blocks: List<List
     files.get(name) == File { ..(old files)[name], blocks: (old blocks)[plane] }
   }
 
-  claim every other: Text {
-    names.has(other) or files.get(other) == (old files).get(other)
-  }
+  claim keeps_other_entries(old files, files, names)
 
   for plane, addresses in take blocks {
     invariant every earlier, name in names[..plane] {
       files.get(name) == File { ..(old files)[name], blocks: (old blocks)[earlier] }
     }
 
-    invariant every other: Text {
-      names[..plane].has(other) or files.get(other) == (old files).get(other)
-    }
+    invariant keeps_other_entries(old files, files, names[..plane])
 
     files[names[plane]].blocks = addresses
   }

@@ -37,7 +37,9 @@ pub fn Volume.replace_plane(
       and (old @files).get(plane.file)?.bundle is some(owner)
       and (old self).has_plane(owner, plane)
       and (old self).is_within_headroom(owner, headroom) {
-    every file: Text { blocks_of(@files, file) == blocks_of(old @files, file) }
+    every file: Text {
+      blocks_of_file(@files, file) == blocks_of_file(old @files, file)
+    }
   }
 
   proof finds_file(self, plane.file)

@@ -7,6 +7,11 @@ pub spec fn Volume.contents(self, name: Text) -> [u8]? {
   if @files.get(name) is some(file) { @disk.bytes_in(file.blocks, file.size) } else { none }
 }
 
+// The addresses of a file's blocks. A file that doesn't exist has none.
+spec fn blocks_of_file(files: Map<Text, File>, name: Text) -> [Address] {
+  files.get(name)?.blocks else []
+}
+
 // Whether there are the same files as in `before`, with the same bytes.
 pub spec fn Volume.keeps_files(self, before: Volume) -> Bool {
   every name: Text { @contents(name) == before.contents(name) }
@@ -73,6 +78,13 @@ spec fn Bundle.is_well_formed(
     }
 }
 
+// Whether no name is listed twice.
+spec fn are_different(names: [Text]) -> Bool {
+  every later in 0..names.size {
+    every earlier in 0..later { names[earlier] != names[later] }
+  }
+}
+
 spec fn are_accounted_for(
   space: Space,
   files: Map<Text, File>,
@@ -132,9 +144,7 @@ spec fn Volume.can_write(self, name: Text, size: Size) -> Bool {
 spec fn Volume.can_weave(self, planes: [Plane]) -> Bool {
   planes.size > 0
     and (every plane in planes { @can_be_a_plane(plane, planes[0].needs.size) })
-    and every later in 0..planes.size {
-      every earlier in 0..later { planes[earlier].file != planes[later].file }
-    }
+    and are_different(planes.map(plane => plane.file))
 }
 
 spec fn Volume.can_be_a_plane(self, plane: Plane, band_count: Int) -> Bool {
@@ -250,7 +260,7 @@ pub spec fn Volume.has_added_bytes(self, before: Volume, name: Text, band: [[u8]
 // Whether every block that a file had in `before` is still where it was.
 spec fn Volume.keeps_addresses(self, before: Volume) -> Bool {
   every name: Text {
-    blocks_of(before.files, name).is_prefix_of(blocks_of(@files, name))
+    blocks_of_file(before.files, name).is_prefix_of(blocks_of_file(@files, name))
   }
 }
 
@@ -279,7 +289,7 @@ pub spec fn Volume.is_by_first_need(self, name: Text) -> Bool {
 }
 
 spec fn Volume.blocks_of_plane(self, bundle: Bundle, plane: Int) -> [Address] {
-  if bundle.files.get(plane) is some(name) { blocks_of(@files, name) } else { [] }
+  if bundle.files.get(plane) is some(name) { blocks_of_file(@files, name) } else { [] }
 }
 
 // Whether buffers of these sizes are enough to print a bundle, and none could be a byte smaller.

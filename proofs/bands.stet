@@ -33,14 +33,6 @@ spec fn Bundle.can_grow(
     }
 }
 
-spec fn keeps_other_entries(
-  before: Map<Text, File>,
-  after: Map<Text, File>,
-  names: [Text],
-) -> Bool {
-  every other: Text { names.has(other) or after.get(other) == before.get(other) }
-}
-
 // Whether the files before `end` have grown by their needs, and nothing else has changed.
 spec fn are_grown_so_far(
   before: Map<Text, File>,
@@ -93,7 +85,7 @@ spec fn has_grown(
 // Whether the blocks that a bundle's files had are now where its layout has them.
 spec fn carries_blocks(bundle: Bundle, before: Disk, after: Disk, files: Map<Text, File>) -> Bool {
   every plane, name in bundle.files {
-    every index, source in blocks_of(files, name) {
+    every index, source in blocks_of_file(files, name) {
       bundle.layout.blocks_of(plane).get(index) is some(target)
         and after.block(target) == before.block(source)
     }

@@ -2,12 +2,6 @@
 
 part of weave
 
-spec fn are_different(names: [Text]) -> Bool {
-  every later in 0..names.size {
-    every earlier in 0..later { names[earlier] != names[later] }
-  }
-}
-
 spec fn are_disjoint(these: [Address], those: [Address]) -> Bool {
   every address in these { not those.has(address) }
 }

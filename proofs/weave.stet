@@ -2,6 +2,15 @@
 
 part of weave
 
+// Whether the directory is as in `before`, apart from these files.
+spec fn keeps_other_entries(
+  before: Map<Text, File>,
+  after: Map<Text, File>,
+  names: [Text],
+) -> Bool {
+  every other: Text { names.has(other) or after.get(other) == before.get(other) }
+}
+
 spec fn is_in_files(address: Address, files: Map<Text, File>, names: [Text]) -> Bool {
   any name in names { file_has(files, name, address) }
 }
@@ -174,7 +183,12 @@ proof fn stays_consistent_loose(before: Volume, space: Space, files: Map<Text, F
   }
 
   require every other: Text { other == name or files.get(other) == before.files.get(other) }
-  require has_traded(before.space, space, blocks_of(before.files, name), blocks_of(files, name))
+  require has_traded(
+    before.space,
+    space,
+    blocks_of_file(before.files, name),
+    blocks_of_file(files, name),
+  )
   claim is_well_formed(before.disk.block_size, files, before.bundles)
   claim are_accounted_for(space, files, before.bundles)
 
@@ -184,13 +198,9 @@ proof fn stays_consistent_loose(before: Volume, space: Space, files: Map<Text, F
       other == name or file_has(files, other, address) == file_has(before.files, other, address)
     }
 
-    prove file_has(before.files, name, address) == blocks_of(before.files, name).has(address)
-    prove file_has(files, name, address) == blocks_of(files, name).has(address)
+    prove file_has(before.files, name, address) == blocks_of_file(before.files, name).has(address)
+    prove file_has(files, name, address) == blocks_of_file(files, name).has(address)
   }
-}
-
-spec fn blocks_of(files: Map<Text, File>, name: Text) -> [Address] {
-  files.get(name)?.blocks else []
 }
 
 // Whether a block belonged to a bundle, or to the files that are to be in it.
@@ -219,9 +229,7 @@ spec fn is_laid_out(
     and (every other: Text {
       other == name or bundles.get(other) == before.bundles.get(other)
     })
-    and every other: Text {
-      bundle.files.has(other) or files.get(other) == before.files.get(other)
-    }
+    and keeps_other_entries(before.files, files, bundle.files)
 }
 
 // Laying one bundle out, in its own blocks and free ones, keeps a volume's claims.
@@ -349,9 +357,7 @@ proof fn stays_consistent_unbundled(
     before.files.get(each) is some(file) and files.get(each) == File { ..file, bundle: none }
   }
 
-  require every other: Text {
-    bundle.files.has(other) or files.get(other) == before.files.get(other)
-  }
+  require keeps_other_entries(before.files, files, bundle.files)
 
   require before.space.has_taken(space, bundle.layout.blocks_of(none))
 
@@ -413,10 +419,7 @@ proof fn write_keeps_others(before: Volume, after: Volume, name: Text) {
     other == name or after.files.get(other) == before.files.get(other)
   }
 
-  require every address in 0..after.disk.block_count {
-    blocks_of(after.files, name).has(address)
-      or after.disk.block(address) == before.disk.block(address)
-  }
+  require after.disk.keeps_other_blocks(before.disk, blocks_of_file(after.files, name))
 
   claim after.keeps_other_files(before, name)
 
@@ -433,13 +436,8 @@ proof fn write_keeps_others(before: Volume, after: Volume, name: Text) {
 spec fn is_moved(before: Volume, after: Volume, name: Text) -> Bool {
   after.disk.block_size == before.disk.block_size
     and after.bundles.get(name) is some(bundle)
-    and (every other: Text {
-      bundle.files.has(other) or after.files.get(other) == before.files.get(other)
-    })
-    and every address in 0..after.disk.block_count {
-      bundle.layout.addresses.has(address)
-        or after.disk.block(address) == before.disk.block(address)
-    }
+    and keeps_other_entries(before.files, after.files, bundle.files)
+    and after.disk.keeps_other_blocks(before.disk, bundle.layout.addresses)
 }
 
 // Such a move keeps every file's bytes, if it takes those of the bundle's own files along.
