@@ -116,7 +116,7 @@ pub fn Volume.stream<E>(edit self, name: Str, print: fn(Band) fails E, first_ban
   claim @meter().backward_seeks
     <= (old self).meter().backward_seeks + Int(old @disk.head is not none)
 
-  // The head only seeks to a block that it doesn't read as it goes to the bundle's first.
+  // The head never seeks to a block that it doesn't read, except to start at the bundle's first.
   claim before Disk.pass_block(self: drive, address: address) {
     drive.head == address or address == (old @bundles).get(name)?.layout.addresses.first()
   }

@@ -87,7 +87,7 @@ pub fn sweep<E>(
       and every Disk.read_block(address: earlier) returned _ { earlier < address }
   }
 
-  // The head only seeks to a slot that it doesn't read as it goes to the first.
+  // The head never seeks to a slot that it doesn't read, except to start at the first.
   claim before Disk.pass_block(self: drive, address: address) {
     drive.head == address or address == layout.addresses.first()
   }
@@ -96,9 +96,8 @@ pub fn sweep<E>(
   claim disk.meter.backward_seeks
     <= old disk.meter.backward_seeks + backward_seeks_to(old disk, layout, 0)
 
-  // A whole stream begins with the first slot, even if that's a spare one.
   var buffers = empty_buffers(job, sizes, first_band)
-  var slot: Size = if first_band == 0 { 0 } else { skip_unwanted(job, layout, edit buffers) }
+  var slot: Size = skip_to_start(job, layout, first_band, edit buffers)
   spec start = slot
   for number in first_band..job.band_count {
     invariant first_band + deliver.calls.size == number
@@ -132,25 +131,6 @@ fn empty_buffers(job: Job, sizes: [Size], first_band: Size) -> List<Buffer> {
       unwanted: job.planes[plane].offsets[first_band],
     }
   })
-}
-
-// Skips to the first slot that has to be read, without moving the head, and returns it.
-fn skip_unwanted(job: Job, layout: Layout, edit buffers: [Buffer]) -> Size {
-  proved require has_every_block(job, order_of(layout.pattern))
-  proved require have_skipped(job, layout, buffers, buffers, 0)
-  claim result <= layout.pattern.size and have_skipped(job, layout, old buffers, buffers, result)
-
-  for slot, owner in layout.pattern {
-    // Skipping a block never changes which byte its buffer is waiting for.
-    invariant have_skipped(job, layout, old buffers, buffers, slot)
-
-    proof passes_slot(job, layout, slot)
-    plane = owner else continue
-    if buffers[plane].wants_next_block(job.block_size) { return slot }
-    buffers[plane].skip_block(job.block_size)
-  }
-
-  layout.pattern.size
 }
 
 // Drops the last band from the buffers, and reads from slot `start` on until they have all of this
@@ -213,13 +193,16 @@ fn read_band(
 
       proof fits_slot(job, layout, sizes, slot, number, waiting)
       match layout.pattern[slot] {
-        some(plane) => {
+        some(plane) if buffers[plane].wants_next_block(job.block_size) => {
           proof reads_slot(old disk, job, layout, slot, plane)
           proof finds_wanted(job, layout, slot, plane, number)
           buffers[plane].load(edit disk, layout.addresses[slot])
         }
-        none if slot == 0 => disk.pass_block(layout.addresses[slot])
-        none => glide(edit disk, layout.addresses[slot])
+        some(plane) => {
+          buffers[plane].skip_block(job.block_size)
+          pass_slot(edit disk, layout, slot)
+        }
+        none => pass_slot(edit disk, layout, slot)
       }
 
       slot += 1
@@ -229,12 +212,43 @@ fn read_band(
   slot
 }
 
-// Lets a block that isn't wanted go by, if it's the next under the head. Otherwise it's in another
-// piece of the bundle, and the head waits until it has a block there to read.
-fn glide(edit disk: Disk, address: Address) {
-  require address < disk.block_count
+// The head goes to each block that's read, and the next two functions decide where else it goes.
+//
+// A whole stream starts at the bundle's first slot, and seeks there even if it's a spare one. Any
+// other starts at the first slot that it reads, so the head never meets those before it. From then
+// on, the head glides over a slot that it doesn't read if that's the next under it. Otherwise the
+// slot is in another piece of the bundle, and the head waits until it has a block there to read.
 
-  if disk.head == address { disk.pass_block(address) }
+// Returns the slot where the stream starts, and tells the buffers of the blocks before it.
+fn skip_to_start(job: Job, layout: Layout, first_band: Size, edit buffers: [Buffer]) -> Size {
+  proved require has_every_block(job, order_of(layout.pattern))
+  proved require have_skipped(job, layout, buffers, buffers, 0)
+  claim result <= layout.pattern.size and have_skipped(job, layout, old buffers, buffers, result)
+
+  if first_band == 0 { return 0 }
+  for slot, owner in layout.pattern {
+    // Skipping a block never changes which byte its buffer is waiting for.
+    invariant have_skipped(job, layout, old buffers, buffers, slot)
+
+    proof passes_slot(job, layout, slot)
+    plane = owner else continue
+    if buffers[plane].wants_next_block(job.block_size) { return slot }
+    buffers[plane].skip_block(job.block_size)
+  }
+
+  layout.pattern.size
+}
+
+// Goes past a slot without reading it.
+fn pass_slot(edit disk: Disk, layout: Layout, slot: Size) {
+  require slot < layout.addresses.size, layout.addresses[slot] < disk.block_count
+  claim disk.has_visited(old disk, layout.addresses[slot]) or identical(disk, old disk)
+  claim before Disk.pass_block(self: drive, address: block) {
+    block == layout.addresses[slot] and (slot == 0 or drive.head == block)
+  }
+
+  address = layout.addresses[slot]
+  if slot == 0 or disk.head == address { disk.pass_block(address) }
 }
 
 // Every band goes through here, so that a claim can say which bands are printed.
@@ -291,27 +305,23 @@ fn Buffer.skip_block(edit self, block_size: BlockSize) {
   @unread -= @next_block_size(block_size)
 }
 
-// Takes the wanted bytes of the file's next block. If it has none, the head glides over it.
+// Takes the wanted bytes of the file's next block.
 fn Buffer.load(edit self, edit disk: Disk, address: Address) {
   require address < disk.block_count
+  require @wants_next_block(disk.block_size)
   proved require @held + @next_block_size(disk.block_size) - @unwanted <= @ring.size
 
   spec passed = min(old disk.block_size, old @unread)
-  spec skipped = min(passed, old @unwanted)
-  claim @unread == old @unread - passed and @unwanted == old @unwanted - skipped
+  spec skipped = old @unwanted
+  claim @unread == old @unread - passed and @unwanted == 0
   claim @held == old @held + passed - skipped
   claim every at in 0..old @held { @byte(at) == (old self).byte(at) }
   claim every at in old @held..@held { @byte(at) == disk.block(address)[skipped + at - old @held] }
-  claim disk.has_visited(old disk, address) or identical(disk, old disk)
-  claim before Disk.pass_block(self: drive, address: block) { drive.head == block }
+  claim disk.has_visited(old disk, address)
+  claim Disk.pass_block never called
   claim Disk.read_block.calls.size <= 1
   claim before Disk.read_block(address: block) { block == address and skipped < passed }
   claim every Disk.read_block(address: block) returned _ { block == address }
-
-  if not @wants_next_block(disk.block_size) {
-    @skip_block(disk.block_size)
-    return glide(edit disk, address)
-  }
 
   offset = @unwanted
   size = @next_block_size(disk.block_size) - offset
