@@ -22,7 +22,7 @@ pub fn Volume.start_bundle(
 
   if @bundles.has(name) { fail :bundle_exists(name) }
   @check_new_files(files)
-  @check_room(room, 0)
+  @check_free_blocks(room, 0)
 
   var layout = Layout.spread([], [])
   layout.add_room(@space.allocate(room, room))
@@ -58,7 +58,10 @@ pub fn Volume.add_band(edit self, name: Str, band: [[u8]]) -> ignorable Size fai
   proof finds_bundle(self, name)
   if band.size != @bundle(name).files.size { fail :wrong_plane_count(name) }
   needs = band.map(bytes => Size(bytes.size))
-  @check_room(@bundles[name].job.block_count_with(needs), @bundles[name].layout.addresses.size)
+  @check_free_blocks(
+    @bundles[name].job.block_count_with(needs),
+    @bundles[name].layout.addresses.size,
+  )
 
   edit bundle = @bundles[name]
   moved = bundle.grow(edit @disk, edit @space, edit @files, needs)

@@ -11,7 +11,7 @@
 // Otherwise every block has a home slot. For the other planes that's where the block is now. For
 // the new one it's where the old plane had that part of the page, or the nearest spare slot, unless
 // that's too late. So the other spare slots stay where they are. One pass then plays the press, and
-// gives each slot to a block whose home has been reached, and whose buffer has room for it. A block
+// gives each slot to a block whose home has been reached, and whose buffer can hold it. A block
 // that loses its home pushes its plane's next blocks along, until a spare slot takes up the
 // difference.
 
@@ -107,7 +107,7 @@ fn played(
         last_owner = if before[slot] == changed { none } else { before[slot] }
         owner = pass.choose(slot, last_owner, band, waiting)
         if owner is some(plane) {
-          proof has_room_for_band(job, band, waiting, blocks_in(placed, waiting))
+          proof fits_awaited_block(job, band, waiting, blocks_in(placed, waiting))
           prove pass.held_after_next(waiting, band) <= limits[waiting]
           prove pass.held_after_next(plane, band) <= limits[plane]
           proof one_more_is_placed(job, placed, limits, band, plane)
@@ -171,7 +171,7 @@ fn Pass.choose(
     result == if @spares_left == 0 { some(waiting) } else { none }
   }
 
-  if last_owner is some(plane) and @next_home(plane) == slot and @has_room(plane, band) {
+  if last_owner is some(plane) and @next_home(plane) == slot and @fits_next_block(plane, band) {
     return plane
   }
 
@@ -187,13 +187,13 @@ fn Pass.choose(
       if @can_take(other, slot, band) { chosen is not none and earliest <= @due_band(other) }
     }
 
-    if @next_home(plane) is some(home) and home <= slot and @has_room(plane, band) {
+    if @next_home(plane) is some(home) and home <= slot and @fits_next_block(plane, band) {
       due = demand.band_at(@loaded(plane))
       if due < earliest { (chosen, earliest) = (plane, due) }
     }
   }
 
-  // There's always room for a block of the band that's being printed, as in a fresh weave.
+  // A block of the band that's being printed always fits its buffer, as in a fresh weave.
   if chosen is none and @spares_left == 0 { waiting } else { chosen }
 }
 
@@ -211,7 +211,7 @@ fn Pass.loaded(self, plane: PlaneNumber) -> Int {
 }
 
 // Whether a plane's buffer could take its next block before `band` is printed.
-fn Pass.has_room(self, plane: PlaneNumber, band: Size) -> Bool {
+fn Pass.fits_next_block(self, plane: PlaneNumber, band: Size) -> Bool {
   proved require @is_valid(), plane < @lanes.size, band < @job.band_count
 
   demand = @job.planes[plane]

@@ -73,7 +73,7 @@ pub spec fn blocks_in(order: [PlaneNumber], plane: Int) -> Int {
   order.count(each => each == plane)
 }
 
-// How many bytes a plane's blocks in `order` have room for.
+// How many bytes a plane's blocks in `order` can hold.
 pub spec fn covered_by(job: Job, order: [PlaneNumber], plane: Int) -> Int {
   blocks_in(order, plane) * job.block_size
 }

@@ -3,8 +3,8 @@
 part of weave
 
 // Gives a file in a bundle new bytes and new needs, and returns how many blocks of the other planes
-// had to move. The new plane keeps its old blocks where it can. The others give way as it runs out
-// of room, so that no buffer ends up over `headroom` blocks larger than in a fresh weave. A bundle
+// had to move. The new plane keeps its old blocks where it can. The others give way where they have
+// to, so that no buffer ends up over `headroom` blocks larger than in a fresh weave. A bundle
 // that outgrows its spare blocks, and the free ones just after it, is woven afresh. Only a plane
 // that needs more blocks draws on those, or on the bundle's room. The buffer sizes may change
 // either way, so ask for them again.
@@ -51,7 +51,7 @@ pub fn Volume.replace_plane(
   // allow(slow-guard): It looks at each plane once, and not at its bands.
   job.planes[number] = checked_demand(plane, bytes.size, job.band_count)
   proof has_same_offsets(@bundles[name].job.planes[number], job.planes[number], plane.needs)
-  @check_room(job.block_count(), @bundles[name].layout.addresses.size)
+  @check_free_blocks(job.block_count(), @bundles[name].layout.addresses.size)
 
   spec bundle_name = name
   edit bundle = @bundles[name]

@@ -58,8 +58,8 @@ pub fn Space.new(block_count: Size) -> Space {
 }
 
 // Takes from `least` to `most` blocks, and returns them in ascending order. They're from the first
-// gap with room for `most`, or else from the fewest gaps with room for `least`, since a seek costs
-// more than a missing spare block.
+// gap that holds `most`, or else from the fewest gaps that hold `least`, since a seek costs more
+// than a missing spare block.
 pub fn Space.allocate(edit self, least: Size, most: Size) -> List<Address> {
   require least <= most, least <= @free_count
   claim least <= result.size <= most and ascends(result)
@@ -157,7 +157,7 @@ pub fn Space.occupy(edit self, addresses: [Address]) {
   @free_count -= addresses.size
 }
 
-// Returns the start of the first gap with room for `size` blocks, or else of the longest.
+// Returns the start of the first gap that holds `size` blocks, or else of the longest.
 fn Space.best_start(self, size: Size) -> Address {
   proved require @free_count > 0
   claim @is_free(result)
@@ -165,7 +165,7 @@ fn Space.best_start(self, size: Size) -> Address {
   proof finds_free_leaf(self)
   found = @tree.find(size)
 
-  // The tree only knows a word's longest gap, and an earlier one in that word may have room too.
+  // The tree only knows a word's longest gap, and an earlier one in that word may be long enough.
   if gaps_in(@used, @block_count, found.start / 64, size) is some(nearby)
       and nearby.longest.size() >= size {
     return nearby.longest.start

@@ -145,7 +145,7 @@ pub fn Volume.write(edit self, name: Str, bytes: [u8]) fails Refusal {
   }
 
   count = bytes.size.ceil_div(@disk.block_size)
-  @check_room(count, @files.get(name)?.blocks.size else 0)
+  @check_free_blocks(count, @files.get(name)?.blocks.size else 0)
 
   if @files.get(name) is some(previous) { @space.release(previous.blocks) }
   blocks = @space.allocate(count, count)
@@ -211,7 +211,7 @@ fn Volume.file(self, name: Str) -> read File fails Refusal {
 }
 
 // Fails unless `needed` blocks would be free once `reused` blocks had been released.
-fn Volume.check_room(self, needed: Size, reused: Size) fails Refusal {
+fn Volume.check_free_blocks(self, needed: Size, reused: Size) fails Refusal {
   available = @space.free_count + reused
   if needed > available { fail :disk_full(needed - available) }
 }

@@ -27,7 +27,7 @@ spec fn Pass.is_valid(self) -> Bool {
     and every plane, lane in @lanes { lane.placed <= lane.homes.size == @job.block_count_of(plane) }
 }
 
-// Whether a plane has a block whose home has been reached, and room for it.
+// Whether a plane has a block whose home has been reached, and which fits its buffer.
 spec fn Pass.can_take(self, plane: Int, slot: Size, band: Size) -> Bool {
   0 <= plane < @lanes.size
     and @lanes[plane].homes.get(@lanes[plane].placed) is some(home)
@@ -71,7 +71,7 @@ spec fn is_mended_so_far(
     and are_enough(job, placed, placed.size, limits)
 }
 
-// A block that has room in its buffer keeps the limits enough.
+// A block that fits its buffer keeps the limits enough.
 proof fn one_more_is_placed(
   job: Job,
   placed: [PlaneNumber],
@@ -102,8 +102,8 @@ proof fn one_more_is_placed(
   buffers.one_more_fits(job, longer, placed.size, band, limits, limits)
 }
 
-// A block that a band is waiting for takes no more room than any order has to give it.
-proof fn has_room_for_band(job: Job, band: Int, plane: Int, placed: Int) {
+// A block that a band is waiting for takes no more of its buffer than any order has to give it.
+proof fn fits_awaited_block(job: Job, band: Int, plane: Int, placed: Int) {
   require 0 <= band < job.band_count, 0 <= plane < job.planes.size
 
   spec demand = job.planes[plane]

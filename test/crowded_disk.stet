@@ -35,12 +35,12 @@ type Call =
 fn main() -> u8 {
   var slow_calls = 0
   for gaps in Gaps.all {
-    // Without room at its end, the disk has to put a file in several gaps.
-    for has_room in [true, false] {
-      if not has_room and gaps is :only_the_first { continue }
-      Console.print("gaps: {gaps.name}, room at the end: {has_room}")
-      small = best_times(disk_with(few_files, gaps, has_room))
-      large = best_times(disk_with(many_files, gaps, has_room))
+    // Without free blocks at its end, the disk has to put a file in several gaps.
+    for has_free_end in [true, false] {
+      if not has_free_end and gaps is :only_the_first { continue }
+      Console.print("gaps: {gaps.name}, free end: {has_free_end}")
+      small = best_times(disk_with(few_files, gaps, has_free_end))
+      large = best_times(disk_with(many_files, gaps, has_free_end))
       for number, call in Call.all {
         is_slow = large[number] > max(small[number], least_time) * allowed_slowdown
         slow_calls += Int(is_slow)
@@ -54,10 +54,10 @@ fn main() -> u8 {
 }
 
 // Each page has its cyan before all the other files, and its black after them.
-fn disk_with(file_count: Int, gaps: Gaps, has_room: Bool) -> Volume {
+fn disk_with(file_count: Int, gaps: Gaps, has_free_end: Bool) -> Volume {
   var rng = random.new(1)
   sizes = List.filled_by(file_count, _ => 1 + rng.below(4))
-  var volume = Volume(block_size, sizes.sum() + page_count * (if has_room { 200 } else { 16 }))
+  var volume = Volume(block_size, sizes.sum() + page_count * (if has_free_end { 200 } else { 16 }))
   for page in 0..page_count { volume.write("c{page}", ink(8)) }
   for number, size in sizes { volume.write("{number}", ink(size)) }
   for page in 0..page_count { volume.write("k{page}", ink(8)) }
@@ -81,7 +81,7 @@ fn best_times(start: Volume) -> List<Duration> {
   for _ in 0..5 {
     var volume = copy start
 
-    // A copy's directory has no room to spare, and growing it is a cost that many writes share.
+    // A copy's directory is full, and growing it is a cost that many writes share.
     volume.write("first", "")
     for number, call in Call.all {
       began = Clock.monotonic()

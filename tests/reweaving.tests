@@ -45,7 +45,7 @@ test "a bundle grows into the free blocks just after it" {
   expect picture(volume) == "ckckckckkk" and volume.free_blocks() == 10
 }
 
-test "a bundle that's hemmed in is woven afresh where there's room" {
+test "a bundle that's hemmed in is woven afresh where it fits" {
   var volume = woven(20, 0)
   volume.write("x", "x")
   expect replace_with(edit volume, "k|AA|B|C") == 4
