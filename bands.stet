@@ -170,39 +170,6 @@ fn grow_files(edit files: Map<Text, File>, names: [Text], needs: [Size]) {
   }
 }
 
-// Takes free blocks further along, until there are slots for the job's last `count` blocks and the
-// spare ones among them, or the disk ends.
-fn Bundle.reach_further(edit self, edit space: Space, count: Size) {
-  proved require @can_be_laid_out(space), count <= @job.total_blocks() <= 2 * Size.max_items()
-  claim is_resized(old @layout, @layout, old space, space)
-  claim @layout.empty_at_end() >= min(count, blocks_further_along(old @layout, old space))
-
-  total = @job.block_count()
-  wanted = count + spares_among(total, @spare_percent) - spares_among(total - count, @spare_percent)
-  extend_room(edit @layout, edit space, wanted)
-  if @layout.empty_at_end() >= count { return }
-
-  // A room that's in pieces may have free blocks between them, which could save a move.
-  free_slots(edit @layout, edit space, @layout.filled_end)
-  extend_room(edit @layout, edit space, wanted)
-  proof has_all_further_along(old @layout, @layout, old space, space)
-}
-
-// Takes the nearest free blocks beyond a layout, until it ends with `wanted` empty slots.
-fn extend_room(edit layout: Layout, edit space: Space, wanted: Size) {
-  proved require are_used(layout.addresses, space)
-  claim is_resized(old layout, layout, old space, space)
-  claim layout.empty_at_end() >= wanted
-    or every address in (old layout).next_address()..space.block_count {
-      not space.is_free(address)
-    }
-
-  if wanted <= layout.empty_at_end() { return }
-  room = space.allocate_from(layout.next_address(), wanted - layout.empty_at_end())
-  layout.add_room(room)
-  proof takes_room(old layout, layout, old space, space, room)
-}
-
 // Puts the job's last blocks after the filled ones. It leaves out a spare block if the rest
 // wouldn't fit.
 fn Bundle.append_blocks(edit self, edit files: Map<Text, File>, order: [PlaneNumber]) {
@@ -226,24 +193,6 @@ fn Bundle.append_blocks(edit self, edit files: Map<Text, File>, order: [PlaneNum
     address = @layout.fill_next(plane, is_spare_due and order.size - done < @layout.empty_at_end())
     files[@files[plane]].blocks.push(address)
   }
-}
-
-// Lays a bundle out afresh, where it can double or else fill the disk before it has to move again.
-// The blocks for that are left free, since nobody asked for them to be set aside.
-fn Bundle.lay_out_to_grow(edit self, edit space: Space) {
-  proved require @can_be_laid_out(space), @job.total_blocks() <= 2 * Size.max_items()
-  claim has_traded(old space, space, old @layout.addresses, @layout.addresses)
-  claim has_every_block(@job, order_of(@layout.pattern)) and is_in_order(self)
-
-  total = @job.block_count()
-  @lay_out_afresh(edit space, min(total, space.free_count + @layout.addresses.size - total))
-  proof layout.has_first_need(@layout, @job)
-  free_slots(edit @layout, edit space, @layout.room_start)
-}
-
-// Counts the spare blocks that lie between a bundle's first blocks, if they came band by band.
-fn spares_among(block_count: Size, spare_percent: SparePercent) -> Size {
-  if block_count == 0 { 0 } else { (block_count - 1) * spare_percent / 100 }
 }
 
 // Writes the last bytes of each file, which already has their blocks and counts them in its size.

@@ -227,51 +227,3 @@ fn set_bundle(edit files: Map<Text, File>, names: [Text], bundle: Text?) {
     files[name].bundle = bundle
   }
 }
-
-// On a crowded disk, the layout gets fewer spare slots, but all of its room, and never fewer than
-// `least_slots` in all.
-fn fresh_layout(
-  edit space: Space,
-  job: Job,
-  spare_percent: SparePercent,
-  room: Size = 0,
-  least_slots: Size = 0,
-) -> Layout {
-  proved require job.total_blocks() + room <= space.free_count, least_slots <= space.free_count
-  proved require least_slots <= slots_with_spares(job.total_blocks(), spare_percent) + room
-  claim space.has_taken(old space, result.addresses) and is_fresh(result, job)
-
-  order = fresh_order(job)
-  proof counts_every_block(job, order)
-  proof buffers.first_need_is_best(job, order)
-  most = with_spares(order.size, spare_percent) + room
-  var addresses = space.allocate(max(order.size + room, least_slots), most)
-  last = addresses.split_off(addresses.size - room)
-  var fresh = Layout.spread(order, addresses)
-  fresh.add_room(last)
-  proof layout.keeps_first_need(fresh, job)
-  fresh
-}
-
-fn with_spares(block_count: Size, spare_percent: SparePercent) -> Size {
-  require block_count <= 2 * Size.max_items()
-  claim block_count <= result <= 2 * block_count
-  claim result == slots_with_spares(block_count, spare_percent)
-
-  block_count + (block_count * spare_percent).ceil_div(100)
-}
-
-// Frees a layout's slots from `start` on, which have to be empty, and returns their addresses.
-fn free_slots(edit layout: Layout, edit space: Space, start: Size) -> ignorable List<Address> {
-  proved require are_used(layout.addresses, space),
-    layout.filled_end <= start <= layout.pattern.size
-  claim is_resized(old layout, layout, old space, space)
-  claim layout.addresses.size == start and ascends(result)
-  claim result.size == old layout.addresses.size - start
-  claim old layout.addresses == layout.addresses + result
-  claim every address in result { space.is_free(address) }
-
-  freed = layout.split_off(start)
-  space.release(freed)
-  freed
-}

@@ -121,45 +121,3 @@ fn Bundle.mend(edit self, edit space: Space, old_job: Job, changed: PlaneNumber,
     @lay_out_afresh(edit space, room_left, least_slots: slot_count)
   }
 }
-
-// Sets aside the part of a freed room that the layout hasn't grown over.
-fn take_back_room(edit layout: Layout, edit space: Space, room: [Address]) {
-  proved require are_used(layout.addresses, space), can_take_back(room, layout, space)
-  claim is_resized(old layout, layout, old space, space)
-    and layout.room_start == old layout.room_start
-  claim if ascends(old layout.addresses + room) { layout.addresses == old layout.addresses + room }
-
-  rest = room[room.partition_point(address => address < layout.next_address())..]
-  space.occupy(rest)
-  layout.add_room(rest)
-  proof takes_room(old layout, layout, old space, space, rest)
-}
-
-fn Bundle.lay_out_afresh(edit self, edit space: Space, room: Size = 0, least_slots: Size = 0) {
-  proved require @can_be_laid_out(space)
-  proved require @job.total_blocks() + room <= space.free_count + @layout.addresses.size
-  proved require least_slots <= space.free_count + @layout.addresses.size
-  proved require least_slots <= slots_with_spares(@job.total_blocks(), @spare_percent) + room
-  claim has_traded(old space, space, old @layout.addresses, @layout.addresses)
-  claim is_fresh(@layout, @job)
-
-  space.release(@layout.addresses)
-  @layout = fresh_layout(edit space, @job, @spare_percent, room, least_slots)
-}
-
-// Extends the bundle over the free blocks just after it, until it has its share of spare ones. A
-// bundle with no slots begins where its room did.
-fn Bundle.top_up_spares(edit self, edit space: Space, room_address: Address?) {
-  proved require @can_be_laid_out(space), @job.total_blocks() <= 2 * Size.max_items()
-  proved require if room_address is some(address) { space.is_free(address) }
-  claim is_resized(old @layout, @layout, old space, space)
-
-  start = if @layout.addresses.is_empty() {
-    room_address else return
-  } else {
-    @layout.next_address()
-  }
-
-  wanted = with_spares(@job.block_count(), @spare_percent) - @layout.addresses.size
-  if wanted > 0 { @layout.add_room(space.allocate_at(start, wanted)) }
-}

@@ -6,7 +6,7 @@ pub module
 must only panic explicitly
 must terminate
 
-part bands, bundles, moving, reweaving, rules, proofs/bands, proofs/moving, proofs/weave
+part bands, bundles, moving, resizing, reweaving, rules, proofs/bands, proofs/moving, proofs/weave
 
 import ./buffers { are_just_enough, is_within_headroom, smallest_buffers }
 import ./disk { Disk, Move, are_separate, ascends, same_blocks_same_bytes }
