@@ -17,7 +17,7 @@ pub type Layout {
   pub readonly pattern: Pattern,
   // The slot after the last filled one. It's kept so that adding a block needs no search.
   pub readonly filled_end: Size,
-  // The slots from here on are room: spare ones that are set aside for bands to come.
+  // The slots from here on are room: empty ones that are set aside for bands to come.
   pub readonly room_start: Size,
 } where addresses.size == pattern.size, filled_end <= room_start <= pattern.size
   claim ascends(@addresses) and is_filled_to(@pattern, @filled_end)
@@ -121,6 +121,17 @@ pub fn Layout.spare_addresses(self) -> List<Address> {
   spares
 }
 
+// Adds spare slots to the end of a layout that has no room.
+pub fn Layout.add_spares(edit self, addresses: [Address]) {
+  require @room_start == @pattern.size
+  proved require ascends(@addresses + addresses)
+  claim @addresses == old @addresses + addresses and @keeps_filled_slots(old self)
+  claim @room_start == @pattern.size
+
+  @add_room(addresses)
+  @room_start = @pattern.size
+}
+
 // Adds slots to the room.
 pub fn Layout.add_room(edit self, addresses: [Address]) {
   proved require ascends(@addresses + addresses)
@@ -140,12 +151,13 @@ pub fn Layout.next_address(self) -> Address {
   if @addresses.last() is some(last) { last + 1 } else { 0 }
 }
 
-// Whether some run of adjacent slots is all spare. A stream doesn't have to seek to such a piece.
+// Whether some run of adjacent slots before the room is all spare. A stream doesn't have to seek to
+// such a piece.
 pub fn Layout.has_empty_piece(self) -> Bool {
   var has_block = false
-  for slot, owner in @pattern {
+  for slot, owner in @pattern[..@room_start] {
     has_block = has_block or owner is not none
-    if slot + 1 == @addresses.size or @addresses[slot + 1] > @addresses[slot] + 1 {
+    if slot + 1 == @room_start or @addresses[slot + 1] > @addresses[slot] + 1 {
       if not has_block { return true }
       has_block = false
     }
@@ -190,15 +202,25 @@ pub fn Layout.split_off(edit self, start: Size) -> List<Address> {
   removed
 }
 
-// Gives the same slots other owners, and leaves none of them as room.
-pub fn Layout.set_pattern(edit self, take pattern: Pattern) {
-  require pattern.size == @pattern.size
-  claim @pattern == pattern and @addresses == old @addresses and @room_start == pattern.size
-  claim if pattern == old @pattern { @keeps_filled_slots(old self) }
+// Returns the pattern of the slots before the room.
+pub fn Layout.pattern_before_room(self) -> [PlaneNumber?] {
+  claim result == @pattern[..@room_start] and order_of(result) == order_of(@pattern)
+
+  proof ignores_last_spares(@pattern, @room_start)
+  @pattern[..@room_start]
+}
+
+// Gives those slots other owners, and leaves the room as it is.
+pub fn Layout.set_pattern_before_room(edit self, take pattern: Pattern) {
+  require pattern.size == @room_start
+  claim @pattern[..@room_start] == pattern and order_of(@pattern) == order_of(pattern)
+  claim @keeps_slots(old self)
+  claim if pattern == (old @pattern)[..@room_start] { @keeps_filled_slots(old self) }
 
   @filled_end = filled_end_of(pattern)
-  @room_start = pattern.size
   @pattern = pattern
+  @pattern.grow_to(@addresses.size, none)
+  proof ignores_last_spares(@pattern, @room_start)
 }
 
 // Whether no block lies after one that only a later band needs.

@@ -6,6 +6,7 @@
 
 part of weave
 
+// Counts the slots for this many blocks and their share of spare ones.
 fn with_spares(block_count: Size, spare_percent: SparePercent) -> Size {
   require block_count <= 2 * Size.max_items()
   claim block_count <= result <= 2 * block_count
@@ -44,6 +45,7 @@ fn fresh_layout(
   fresh
 }
 
+// Frees all of a bundle's slots, and gives it a fresh layout, which may use them again.
 fn Bundle.lay_out_afresh(edit self, edit space: Space, room: Size = 0, least_slots: Size = 0) {
   proved require @can_be_laid_out(space)
   proved require @job.total_blocks() + room <= space.free_count + @layout.addresses.size
@@ -102,12 +104,40 @@ fn extend_room(edit layout: Layout, edit space: Space, wanted: Size) {
   proof takes_room(old layout, layout, old space, space, room)
 }
 
-// Extends the bundle over the free blocks just after it, until it has its share of spare ones. A
-// bundle with no slots begins where its room did.
+type Enlargement = in_place | laid_out_afresh
+
+// Finds slots for a job in which a plane has gained blocks. If the bundle grows in place, its
+// blocks are where they were, and its pattern has yet to be mended.
+fn Bundle.enlarge(edit self, edit space: Space) -> Enlargement {
+  proved require @can_be_laid_out(space), @job.total_blocks() <= 2 * Size.max_items()
+  claim has_traded(old space, space, old @layout.addresses, @layout.addresses)
+  claim match result {
+    :in_place => is_resized(old @layout, @layout, old space, space)
+      and @job.total_blocks() <= @layout.room_start
+    :laid_out_afresh => is_fresh(@layout, @job)
+  }
+
+  // The room is freed for now, so that the bundle grows over it just as it would over free blocks.
+  slot_count = @layout.addresses.size
+  room = free_slots(edit @layout, edit space, @layout.room_start)
+  @top_up_spares(edit space, room.first())
+  if @job.block_count() > @layout.pattern.size {
+    @lay_out_with_room_left(edit space, slot_count)
+    return :laid_out_afresh
+  }
+
+  take_back_room(edit @layout, edit space, room)
+  :in_place
+}
+
+// Extends a bundle whose room has been freed over the free blocks just after it, until it has its
+// share of spare ones. A bundle with no slots begins where its room did.
 fn Bundle.top_up_spares(edit self, edit space: Space, room_address: Address?) {
   proved require @can_be_laid_out(space), @job.total_blocks() <= 2 * Size.max_items()
   proved require if room_address is some(address) { space.is_free(address) }
+  require @layout.room_start == @layout.pattern.size
   claim is_resized(old @layout, @layout, old space, space)
+  claim @layout.room_start == @layout.pattern.size
 
   start = if @layout.addresses.is_empty() {
     room_address else return
@@ -116,7 +146,7 @@ fn Bundle.top_up_spares(edit self, edit space: Space, room_address: Address?) {
   }
 
   wanted = with_spares(@job.block_count(), @spare_percent) - @layout.addresses.size
-  if wanted > 0 { @layout.add_room(space.allocate_at(start, wanted)) }
+  if wanted > 0 { @layout.add_spares(space.allocate_at(start, wanted)) }
 }
 
 // Sets aside the part of a freed room that the layout hasn't grown over.
@@ -130,6 +160,20 @@ fn take_back_room(edit layout: Layout, edit space: Space, room: [Address]) {
   space.occupy(rest)
   layout.add_room(rest)
   proof takes_room(old layout, layout, old space, space, rest)
+}
+
+// Lays out afresh a bundle that had `slot_count` slots, and gives it no fewer, since its caller is
+// counting on them for the bands to come.
+fn Bundle.lay_out_with_room_left(edit self, edit space: Space, slot_count: Size) {
+  proved require @can_be_laid_out(space), @job.total_blocks() <= 2 * Size.max_items()
+  proved require slot_count <= space.free_count + @layout.addresses.size
+  claim has_traded(old space, space, old @layout.addresses, @layout.addresses)
+  claim is_fresh(@layout, @job)
+
+  // What the job and its share of spare slots don't take is still room. Without `least_slots`, a
+  // crowded disk would cost the bundle its spare slots, which may have come out of that room.
+  room_left = max(slot_count - with_spares(@job.block_count(), @spare_percent), 0)
+  @lay_out_afresh(edit space, room_left, least_slots: slot_count)
 }
 
 // Frees a layout's slots from `start` on, which have to be empty, and returns their addresses.

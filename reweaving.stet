@@ -106,18 +106,15 @@ fn Bundle.mend(edit self, edit space: Space, old_job: Job, changed: PlaneNumber,
     @layout.keeps_filled_slots(old @layout)
   }
 
-  // The room counts as free blocks here, or the plane would drift into it.
-  slot_count = @layout.addresses.size
-  room = free_slots(edit @layout, edit space, @layout.room_start)
-  proof counts_every_block(old_job, order_of(@layout.pattern))
-  if @job.gain_over(old_job, changed) > 0 { @top_up_spares(edit space, room.first()) }
-  if @job.block_count() <= @layout.pattern.size {
-    proof fit_on_disk(@layout.addresses, space)
-    pattern = mended(@job, old_job, @layout.pattern, changed, headroom, @layout.has_empty_piece())
-    @layout.set_pattern(pattern)
-    take_back_room(edit @layout, edit space, room)
-  } else {
-    room_left = max(slot_count - with_spares(@job.block_count(), @spare_percent), 0)
-    @lay_out_afresh(edit space, room_left, least_slots: slot_count)
+  proof counts_every_block(old_job, order_of(@layout.pattern_before_room()))
+  if @job.gain_over(old_job, changed) > 0 {
+    enlargement = @enlarge(edit space)
+    if enlargement is :laid_out_afresh { return }
   }
+
+  // The room is left out, or the plane would drift into it.
+  before = @layout.pattern_before_room()
+  proof fit_on_disk(@layout.addresses, space)
+  pattern = mended(@job, old_job, before, changed, headroom, @layout.has_empty_piece())
+  @layout.set_pattern_before_room(pattern)
 }
