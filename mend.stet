@@ -23,26 +23,29 @@ import ./buffers {
   are_enough, are_just_enough, can_hold_bands, held, is_ready, is_within_headroom, least_buffer,
   least_held, smallest_buffers,
 }
+import ./change { Change }
 import ./job { Job, PlaneNumber }
 import ./layout { Pattern, order_of, without_spares }
 import ./order { blocks_in, fresh_order, has_every_block }
 
-// Returns a pattern for `job` with as many slots as `before`, which is the pattern of `old_job`.
+// Returns a pattern for the changed job, with as many slots as `before`, which is the old job's.
 pub fn mended(
-  job: Job,
-  old_job: Job,
+  change: Change,
   before: [PlaneNumber?],
-  changed: PlaneNumber,
   headroom: Size,
   has_empty_piece: Bool = false,
 ) -> Pattern {
-  proved require job.total_blocks() <= before.size, before.size * job.block_size <= Size.max_items()
-  proved require can_mend(job, old_job, before, changed)
-  claim result.size == before.size and has_every_block(job, order_of(result))
-  claim is_within_headroom(job, order_of(result), headroom)
-  claim if job == old_job and is_within_headroom(job, order_of(before), headroom) {
+  proved require has_every_block(change.old_job, order_of(before))
+  proved require change.job.total_blocks() <= before.size
+  proved require before.size * change.job.block_size <= Size.max_items()
+  claim result.size == before.size and has_every_block(change.job, order_of(result))
+  claim is_within_headroom(change.job, order_of(result), headroom)
+  claim if change.job == change.old_job
+      and is_within_headroom(change.job, order_of(before), headroom) {
     result == before
   }
+
+  job = change.job
 
   // A headroom of the whole bundle is already no limit at all.
   prove min(headroom, before.size) * job.block_size <= before.size * job.block_size
@@ -52,15 +55,15 @@ pub fn mended(
   proof buffers.first_need_is_best(job, fresh_order(job))
   limits = fresh.map(size => size + extra)
 
-  if job == old_job or (has_empty_piece and job.gain_over(old_job, changed) <= 0) {
-    kept = in_old_slots(job, old_job, before, changed)
+  if job == change.old_job or (has_empty_piece and change.gain() <= 0) {
+    kept = in_old_slots(change, before)
     sizes = smallest_buffers(job, without_spares(kept))
     proof judges_headroom(job, order_of(kept), sizes, limits, headroom, before.size)
     if every plane, size in sizes { size <= limits[plane] } { return kept }
   }
 
-  homes = home_slots(job, old_job, before, changed, limits, has_empty_piece)
-  played(job, before, changed, homes, limits)
+  homes = home_slots(change, before, limits, has_empty_piece)
+  played(job, before, change.plane, homes, limits)
 }
 
 // Plays the press, and gives out the slots of `before` as it goes.
@@ -126,20 +129,6 @@ fn played(
   pattern.grow_to(before.size, none)
   proof layout.ignores_last_spares(pattern, filled.size)
   pattern
-}
-
-// Whether a pattern has the blocks of `old_job`, which differs from `job` in one plane alone.
-pub spec fn can_mend(
-  job: Job,
-  old_job: Job,
-  pattern: [PlaneNumber?],
-  changed: PlaneNumber,
-) -> Bool {
-  has_every_block(old_job, order_of(pattern))
-    and job.block_size == old_job.block_size
-    and job.band_count == old_job.band_count
-    and changed < job.planes.size == old_job.planes.size
-    and every plane, demand in job.planes { plane == changed or demand == old_job.planes[plane] }
 }
 
 type Pass { job: read Job, lanes: List<Lane>, spares_left: Size }

@@ -13,7 +13,8 @@ fn mended_picture(picture: Str, needs: [List<Size>], headroom: Size) -> Text {
   var old_needs = copy needs
   old_needs[1] = List.filled_by(needs[1].size, band => Size(Int(band < picture.count("b"))))
   old_needs[1][0] += picture.count("b") - old_needs[1].sum()
-  pattern = mended(job_of(1, needs), job_of(1, old_needs), before, 1, headroom)
+  (job, old_job) = (job_of(1, needs), job_of(1, old_needs))
+  pattern = mended(Change(job, old_job, 1), before, headroom)
   pattern.map(owner => if owner is some(plane) { "abc".bytes[plane] } else { '.' }).utf8_lossy()
 }
 
@@ -63,7 +64,8 @@ test "a mended pattern has every block, and prints within its headroom" (
   slot_count = max(before.size, job.block_count()) + rng.below(4)
   while before.size < slot_count { before.insert(rng.below(before.size + 1), none) }
 
-  pattern = mended(job, old_job, before, changed, headroom, has_empty_piece: rng.below(2) == 0)
+  pattern =
+    mended(Change(job, old_job, changed), before, headroom, has_empty_piece: rng.below(2) == 0)
   order = pattern.filter_map(owner => owner)
   expect pattern.size == before.size and order.sorted() == fresh_order(job).sorted()
   limits = smallest_buffers(job, fresh_order(job)).map(fresh => Size(fresh + headroom * size))
@@ -80,7 +82,7 @@ test "a plane with the same needs moves nothing, and costs no buffer" (
   order = fresh_order(job)
   before = Layout.spread(order, List.filled_by(order.size * 4 / 3, at => Size(at))).pattern
 
-  pattern = mended(job, job, before, changed, headroom)
+  pattern = mended(Change(job, job, changed), before, headroom)
   expect pattern == before
   expect smallest_buffers(job, pattern.filter_map(owner => owner)) == smallest_buffers(job, order)
 }

@@ -93,7 +93,8 @@ pub fn Volume.reweave(edit self, name: Str) -> ignorable Size fails Refusal {
 
 // Fits the layout, which was for `old_job`, to a job in which one plane has changed.
 fn Bundle.mend(edit self, edit space: Space, old_job: Job, changed: PlaneNumber, headroom: Size) {
-  proved require @can_be_laid_out(space), can_mend(@job, old_job, @layout.pattern, changed)
+  proved require @can_be_laid_out(space), differ_only_in(@job, old_job, changed)
+  proved require has_every_block(old_job, order_of(@layout.pattern))
   proved require space.block_count * @job.block_size <= Size.max_items()
   claim has_traded(old space, space, old @layout.addresses, @layout.addresses)
   claim has_every_block(@job, order_of(@layout.pattern))
@@ -115,6 +116,6 @@ fn Bundle.mend(edit self, edit space: Space, old_job: Job, changed: PlaneNumber,
   // The room is left out, or the plane would drift into it.
   before = @layout.pattern_before_room()
   proof fit_on_disk(@layout.addresses, space)
-  pattern = mended(@job, old_job, before, changed, headroom, @layout.has_empty_piece())
+  pattern = mended(Change(@job, old_job, changed), before, headroom, @layout.has_empty_piece())
   @layout.set_pattern_before_room(pattern)
 }

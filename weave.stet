@@ -9,10 +9,11 @@ must terminate
 part bands, bundles, moving, resizing, reweaving, rules, proofs/bands, proofs/moving, proofs/weave
 
 import ./buffers { are_just_enough, is_within_headroom, smallest_buffers }
+import ./change { Change, differ_only_in }
 import ./disk { Disk, Move, are_separate, ascends, same_blocks_same_bytes }
 import ./job { Demand, Job, PlaneNumber, has_same_offsets }
 import ./layout { Layout, finds_slot, lists_blocks, order_of }
-import ./mend { can_mend, mended }
+import ./mend { mended }
 import ./order {
   blocks_in, counts_every_block, fresh_order, has_every_block, last_band_order, one_more_band,
 }

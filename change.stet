@@ -1,0 +1,54 @@
+// A job before and after one of its planes was replaced.
+
+must only panic explicitly
+
+import ./job { Job, PlaneNumber }
+
+pub type Change {
+  pub readonly job: read Job,
+  pub readonly old_job: read Job,
+  pub readonly plane: PlaneNumber,
+}
+  claim differ_only_in(@job, @old_job, @plane)
+
+// Whether two jobs are the same, apart from the needs of one plane.
+pub spec fn differ_only_in(job: Job, old_job: Job, changed: PlaneNumber) -> Bool {
+  job.block_size == old_job.block_size
+    and job.band_count == old_job.band_count
+    and changed < job.planes.size == old_job.planes.size
+    and every plane, demand in job.planes { plane == changed or demand == old_job.planes[plane] }
+}
+
+pub fn Change.new(job: Job, old_job: Job, plane: PlaneNumber) -> Change {
+  proved require differ_only_in(job, old_job, plane)
+  claim identical(result.job, job) and identical(result.old_job, old_job) and result.plane == plane
+
+  Change { job, old_job, plane }
+}
+
+// Counts the blocks that the plane has gained, which is negative if it has lost some.
+pub fn Change.gain(self) -> Int { @job.gain_over(@old_job, @plane) }
+
+// Says which of the plane's old blocks had the place where a new one begins in `band`, or returns
+// none if that part of the band is new. It goes by the nearest, both ways, since otherwise a run of
+// small edits would herd the spare slots along the bundle.
+pub fn Change.old_block(self, index: Size, band: Size) -> Size? {
+  proved require index < @job.block_count_of(@plane), band < @job.band_count
+  proved require @job.planes[@plane].offsets[band] <= index * @job.block_size
+  claim if result is some(block) { block < @old_job.block_count_of(@plane) }
+
+  (now, was, block_size) = (@job.planes[@plane], @old_job.planes[@plane], @job.block_size)
+  shift = was.offsets[band] - now.offsets[band]
+  if index * block_size + shift >= was.offsets[band + 1] + block_size / 2 { return none }
+  block = index + shift.sign() * ((shift.abs() + (block_size - 1) / 2) / block_size)
+  if block * block_size < was.file_size() { block } else { none }
+}
+
+// Whether more than `dropped` of the plane's old blocks have been cut from the page before a new
+// one.
+pub fn Change.is_cut(self, index: Size, dropped: Size) -> Bool {
+  proved require index < @job.block_count_of(@plane)
+
+  band = @job.planes[@plane].band_at(index * @job.block_size)
+  @old_block(index, band) is some(block) and block > index + dropped
+}
