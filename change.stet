@@ -26,6 +26,8 @@ pub fn Change.new(job: Job, old_job: Job, plane: PlaneNumber) -> Change {
   Change { job, old_job, plane }
 }
 
+pub fn Change.has_same_needs(self) -> Bool { @job == @old_job }
+
 // Counts the blocks that the plane has gained, which is negative if it has lost some.
 pub fn Change.gain(self) -> Int { @job.gain_over(@old_job, @plane) }
 

@@ -2,6 +2,25 @@
 
 part of mend
 
+// How far the changed plane may stray from its old slots.
+data Leeway {
+  // Whether it stays in them, so long as the buffers' limits allow.
+  prefers_old_slots: Bool,
+  // If it doesn't stay, its blocks' homes are all before this slot.
+  home_end: Size,
+}
+
+// A plane with the same needs stays where it is, and any other may have any spare slot. But if a
+// piece of the bundle has only spare slots, using one could cost a stream a seek. Then any plane
+// that needs no more blocks stays, and none has a home after the last filled slot.
+fn leeway_for(change: Change, layout: Layout) -> Leeway {
+  if layout.has_empty_piece() {
+    Leeway { prefers_old_slots: change.gain() <= 0, home_end: layout.filled_end }
+  } else {
+    Leeway { prefers_old_slots: change.has_same_needs(), home_end: layout.room_start }
+  }
+}
+
 // Leaves the changed plane in its old slots, but for those where the page has lost blocks of it.
 fn in_old_slots(change: Change, before: [PlaneNumber?]) -> Pattern {
   proved require has_every_block(change.old_job, order_of(before)), change.gain() <= 0
@@ -35,12 +54,13 @@ fn in_old_slots(change: Change, before: [PlaneNumber?]) -> Pattern {
   pattern
 }
 
-// Returns the home of each block of each plane.
+// Returns the home of each block of each plane. The changed plane's are picked from the vacant
+// slots, which are its old ones and the spare ones, as far as `home_end`.
 fn home_slots(
   change: Change,
   before: [PlaneNumber?],
   limits: [Int],
-  has_empty_piece: Bool,
+  home_end: Size,
 ) -> List<List<Size>> {
   proved require has_every_block(change.old_job, order_of(before))
   proved require limits.size == change.job.planes.size
@@ -56,17 +76,11 @@ fn home_slots(
 
     proof layout.starts_order(before, slot + 1)
     if owner is some(plane) { homes[plane].push(slot) }
-    if owner is none or owner == changed { vacant.push(slot) }
+    if slot < home_end and (owner is none or owner == changed) { vacant.push(slot) }
   }
 
   proof order.counts_every_block(old_job, order_of(before))
   starts = band_starts(old_job, homes)
-
-  // A stream might have to seek to a slot after the last filled one.
-  if has_empty_piece {
-    vacant.truncate(vacant.partition_point(slot => slot < starts[old_job.band_count]))
-  }
-
   wanted = wanted_slots(change, homes[changed], starts, vacant)
   usable = usable_counts(change, homes, limits, starts, vacant)
   homes[changed] = timely_slots(change, wanted, vacant, usable)

@@ -5,8 +5,7 @@
 // shift all its later block boundaries, and with them blocks all through the bundle. So the order
 // may drift, as long as each buffer stays within a limit.
 //
-// A plane with the same needs stays in its old slots, if the limits allow. So does any that needs
-// no more blocks, where a spare slot could cost a seek.
+// The changed plane stays in its old slots if `leeway_for` says so, and the limits allow.
 //
 // Otherwise every block has a home slot. For the other planes that's where the block is now. For
 // the new one it's where the old plane had that part of the page, or the nearest spare slot, unless
@@ -25,27 +24,23 @@ import ./buffers {
 }
 import ./change { Change }
 import ./job { Job, PlaneNumber }
-import ./layout { Pattern, order_of, without_spares }
+import ./layout { Layout, Pattern, order_of, without_spares }
 import ./order { blocks_in, fresh_order, has_every_block }
 
-// Returns a pattern for the changed job, with as many slots as `before`, which is the old job's.
-pub fn mended(
-  change: Change,
-  before: [PlaneNumber?],
-  headroom: Size,
-  has_empty_piece: Bool = false,
-) -> Pattern {
-  proved require has_every_block(change.old_job, order_of(before))
-  proved require change.job.total_blocks() <= before.size
-  proved require before.size * change.job.block_size <= Size.max_items()
-  claim result.size == before.size and has_every_block(change.job, order_of(result))
+// Returns the changed job's pattern for the slots of the old job's layout. It leaves out the room,
+// or the plane would drift into it.
+pub fn mended(change: Change, old_layout: Layout, headroom: Size) -> Pattern {
+  proved require has_every_block(change.old_job, order_of(old_layout.pattern))
+  proved require change.job.total_blocks() <= old_layout.room_start
+  proved require old_layout.room_start * change.job.block_size <= Size.max_items()
+  claim result.size == old_layout.room_start and has_every_block(change.job, order_of(result))
   claim is_within_headroom(change.job, order_of(result), headroom)
   claim if change.job == change.old_job
-      and is_within_headroom(change.job, order_of(before), headroom) {
-    result == before
+      and is_within_headroom(change.job, order_of(old_layout.pattern), headroom) {
+    result == old_layout.pattern_before_room()
   }
 
-  job = change.job
+  (job, before) = (change.job, old_layout.pattern_before_room())
 
   // A headroom of the whole bundle is already no limit at all.
   prove min(headroom, before.size) * job.block_size <= before.size * job.block_size
@@ -55,14 +50,15 @@ pub fn mended(
   proof buffers.first_need_is_best(job, fresh_order(job))
   limits = fresh.map(size => size + extra)
 
-  if job == change.old_job or (has_empty_piece and change.gain() <= 0) {
+  leeway = leeway_for(change, old_layout)
+  if leeway.prefers_old_slots {
     kept = in_old_slots(change, before)
     sizes = smallest_buffers(job, without_spares(kept))
     proof judges_headroom(job, order_of(kept), sizes, limits, headroom, before.size)
     if every plane, size in sizes { size <= limits[plane] } { return kept }
   }
 
-  homes = home_slots(change, before, limits, has_empty_piece)
+  homes = home_slots(change, before, limits, leeway.home_end)
   played(job, before, change.plane, homes, limits)
 }
 

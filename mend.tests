@@ -1,6 +1,15 @@
 import random
-import ./layout { Layout }
 import ./samples { SmallBand, SmallBlockSize, SmallNeed, can_print, job_of, needs_of }
+
+// In a scattered layout each slot is a piece of its own, so every spare one is an empty piece.
+fn layout_of(pattern: [PlaneNumber?], is_scattered: Bool = false) -> Layout {
+  var made = Layout.spread([], [])
+  made.add_spares(
+    List.filled_by(pattern.size, slot => Size(if is_scattered { 2 * slot } else { slot }))
+  )
+  made.set_pattern_before_room(pattern)
+  made
+}
 
 // Mends plane 1 of a bundle whose blocks are one byte each. A picture has a for plane 0, b for
 // plane 1 and so on, and a dot for a spare slot. The old b had a block in each band, and any left
@@ -14,7 +23,7 @@ fn mended_picture(picture: Str, needs: [List<Size>], headroom: Size) -> Text {
   old_needs[1] = List.filled_by(needs[1].size, band => Size(Int(band < picture.count("b"))))
   old_needs[1][0] += picture.count("b") - old_needs[1].sum()
   (job, old_job) = (job_of(1, needs), job_of(1, old_needs))
-  pattern = mended(Change(job, old_job, 1), before, headroom)
+  pattern = mended(Change(job, old_job, 1), layout_of(before), headroom)
   pattern.map(owner => if owner is some(plane) { "abc".bytes[plane] } else { '.' }).utf8_lossy()
 }
 
@@ -64,8 +73,8 @@ test "a mended pattern has every block, and prints within its headroom" (
   slot_count = max(before.size, job.block_count()) + rng.below(4)
   while before.size < slot_count { before.insert(rng.below(before.size + 1), none) }
 
-  pattern =
-    mended(Change(job, old_job, changed), before, headroom, has_empty_piece: rng.below(2) == 0)
+  old_layout = layout_of(before, is_scattered: rng.below(2) == 0)
+  pattern = mended(Change(job, old_job, changed), old_layout, headroom)
   order = pattern.filter_map(owner => owner)
   expect pattern.size == before.size and order.sorted() == fresh_order(job).sorted()
   limits = smallest_buffers(job, fresh_order(job)).map(fresh => Size(fresh + headroom * size))
@@ -82,7 +91,7 @@ test "a plane with the same needs moves nothing, and costs no buffer" (
   order = fresh_order(job)
   before = Layout.spread(order, List.filled_by(order.size * 4 / 3, at => Size(at))).pattern
 
-  pattern = mended(Change(job, job, changed), before, headroom)
+  pattern = mended(Change(job, job, changed), layout_of(before), headroom)
   expect pattern == before
   expect smallest_buffers(job, pattern.filter_map(owner => owner)) == smallest_buffers(job, order)
 }

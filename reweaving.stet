@@ -113,9 +113,7 @@ fn Bundle.mend(edit self, edit space: Space, old_job: Job, changed: PlaneNumber,
     if enlargement is :laid_out_afresh { return }
   }
 
-  // The room is left out, or the plane would drift into it.
-  before = @layout.pattern_before_room()
   proof fit_on_disk(@layout.addresses, space)
-  pattern = mended(Change(@job, old_job, changed), before, headroom, @layout.has_empty_piece())
+  pattern = mended(Change(@job, old_job, changed), @layout, headroom)
   @layout.set_pattern_before_room(pattern)
 }
