@@ -81,7 +81,7 @@ fn home_slots(
 
   proof order.counts_every_block(old_job, order_of(before))
   starts = band_starts(old_job, homes)
-  wanted = wanted_slots(change, homes[changed], starts, vacant)
+  wanted = wanted_slots(change, homes[changed], starts, vacant, before.size)
   usable = usable_counts(change, homes, limits, starts, vacant)
   homes[changed] = timely_slots(change, wanted, vacant, usable)
   homes
@@ -176,9 +176,32 @@ fn timely_slots(change: Change, wanted: [Size], vacant: [Size], usable: [Size]) 
 
 // Picks a vacant slot for each of the changed plane's blocks, as far as they go. That's the slot of
 // its old block if it can have that, or else the one that's left nearest to its place in its band.
-fn wanted_slots(change: Change, old_slots: [Size], starts: [Size], vacant: [Size]) -> List<Size> {
+fn wanted_slots(
+  change: Change,
+  old_slots: [Size],
+  starts: [Size],
+  vacant: [Size],
+  slot_count: Size,
+) -> List<Size> {
   require starts.size > change.job.band_count
   proved require old_slots.size == change.old_job.block_count_of(change.plane)
+  proved require are_before(old_slots, slot_count), are_before(vacant, slot_count)
+
+  (is_kept, places) = match_old_blocks(change, old_slots, starts)
+  var is_wanted = List.filled(slot_count, false)
+  for block, slot in old_slots { is_wanted[slot] = is_kept[block] }
+
+  unused = vacant.filter(slot => not is_wanted[slot])
+  for slot in nearest_slots(unused, places) { is_wanted[slot] = true }
+  vacant.filter(slot => is_wanted[slot])
+}
+
+// Matches the changed plane's blocks with its old ones. Returns whether each old block's slot is
+// kept, and for each block that has no match, the slot where it would best go if that were vacant.
+fn match_old_blocks(change: Change, old_slots: [Size], starts: [Size]) -> (List<Bool>, List<Size>) {
+  require starts.size > change.job.band_count
+  proved require old_slots.size == change.old_job.block_count_of(change.plane)
+  claim result.0.size == old_slots.size
 
   job = change.job
   offsets = job.planes[change.plane].offsets
@@ -194,19 +217,14 @@ fn wanted_slots(change: Change, old_slots: [Size], starts: [Size], vacant: [Size
     }
   }
 
-  var unused = List<Size>(), next = 0
-  for slot in vacant {
-    is_old = next < old_slots.size and old_slots[next] == slot
-    if not (is_old and is_kept[next]) { unused.push(slot) }
-    if is_old { next += 1 }
-  }
-
-  without(vacant, left_over(unused, places))
+  (is_kept, places)
 }
 
-// Gives each place in turn the nearest of these slots, and returns those that are left.
-fn left_over(slots: [Size], places: [Size]) -> List<Size> {
-  var behind = List<Size>(), next = 0
+// Gives each place in turn the nearest of these slots that's left, and returns those that it gave.
+fn nearest_slots(slots: [Size], places: [Size]) -> List<Size> {
+  claim every slot in result { slots.has(slot) }
+
+  var given = List<Size>(), behind = List<Size>(), next = 0
   for place in places {
     while next < slots.size and slots[next] < place {
       behind.push(slots[next])
@@ -215,23 +233,12 @@ fn left_over(slots: [Size], places: [Size]) -> List<Size> {
 
     if next < slots.size
         and (behind.is_empty() or slots[next] - place < place - behind[behind.size - 1]) {
+      given.push(slots[next])
       next += 1
-    } else {
-      _ = behind.pop()
+    } else if behind.pop() is some(slot) {
+      given.push(slot)
     }
   }
 
-  behind.extend(slots[next..])
-  behind
-}
-
-// Returns the slots that aren't in `left_out`, which has some of them in the same order.
-fn without(slots: [Size], left_out: [Size]) -> List<Size> {
-  var others = List<Size>(), next = 0
-  others.reserve(slots.size)
-  for slot in slots {
-    if left_out.get(next) == slot { next += 1 } else { others.push(slot) }
-  }
-
-  others
+  given
 }

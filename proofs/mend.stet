@@ -8,6 +8,10 @@ spec fn has_slots(job: Job, slots: [List<Size>]) -> Bool {
     and every plane, each in slots { each.size == job.block_count_of(plane) }
 }
 
+spec fn are_before(slots: [Size], end: Int) -> Bool {
+  every slot in slots { slot < end }
+}
+
 // An order has `count` blocks of the changed plane, and as many of each other as `before` does.
 spec fn is_kept_so_far(
   job: Job,
