@@ -2,6 +2,7 @@
 
 must only panic explicitly
 
+import ./disk { BlockSize }
 import ./job { Job, PlaneNumber }
 
 pub type Change {
@@ -32,8 +33,7 @@ pub fn Change.has_same_needs(self) -> Bool { @job == @old_job }
 pub fn Change.gain(self) -> Int { @job.gain_over(@old_job, @plane) }
 
 // Says which of the plane's old blocks had the place where a new one begins in `band`, or returns
-// none if that part of the band is new. It goes by the nearest, both ways, since otherwise a run of
-// small edits would herd the spare slots along the bundle.
+// none if that part of the band is new. Both are judged to the nearest block.
 pub fn Change.old_block(self, index: Size, band: Size) -> Size? {
   proved require index < @job.block_count_of(@plane), band < @job.band_count
   proved require @job.planes[@plane].offsets[band] <= index * @job.block_size
@@ -41,8 +41,9 @@ pub fn Change.old_block(self, index: Size, band: Size) -> Size? {
 
   (now, was, block_size) = (@job.planes[@plane], @old_job.planes[@plane], @job.block_size)
   shift = was.offsets[band] - now.offsets[band]
-  if index * block_size + shift >= was.offsets[band + 1] + block_size / 2 { return none }
-  block = index + shift.sign() * ((shift.abs() + (block_size - 1) / 2) / block_size)
+  (old_offset, old_last_byte) = (index * block_size + shift, was.offsets[band + 1] - 1)
+  if is_over_half_a_block(old_offset - old_last_byte, block_size) { return none }
+  block = index + nearest_block_count(shift, block_size)
   if block * block_size < was.file_size() { block } else { none }
 }
 
@@ -54,3 +55,15 @@ pub fn Change.is_cut(self, index: Size, dropped: Size) -> Bool {
   band = @job.planes[@plane].band_at(index * @job.block_size)
   @old_block(index, band) is some(block) and block > index + dropped
 }
+
+// Rounds a distance in bytes, forward or back, to whole blocks.
+fn nearest_block_count(bytes: Int, block_size: BlockSize) -> Int {
+  require -Size.largest() <= bytes <= Size.largest()
+
+  (whole, rest) = (bytes.abs() / block_size, bytes.abs() % block_size)
+  bytes.sign() * (whole + Int(is_over_half_a_block(rest, block_size)))
+}
+
+// Exactly half a block counts as none, in either direction. If it always rounded forward, making
+// and undoing a small edit again and again would herd the spare slots along the bundle.
+fn is_over_half_a_block(bytes: Int, block_size: BlockSize) -> Bool { bytes > block_size / 2 }
