@@ -59,11 +59,13 @@ pub fn mended(change: Change, old_layout: Layout, headroom: Size) -> Pattern {
   }
 
   homes = home_slots(change, before, limits, leeway.home_end)
-  played(job, before, change.plane, homes, limits)
+  pattern_from_homes(job, before, change.plane, homes, limits)
 }
 
-// Plays the press, and gives out the slots of `before` as it goes.
-fn played(
+// Returns a new pattern for the slots of `before`, which keeps each buffer within its limit and
+// each block at its home where it can. It plays the press, and gives out each slot as it gets
+// there.
+fn pattern_from_homes(
   job: Job,
   before: [PlaneNumber?],
   changed: PlaneNumber,
