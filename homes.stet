@@ -74,7 +74,6 @@ fn home_slots(
       slots.size == blocks_in(order_of(before[..slot]), plane) and every at in slots { at < slot }
     }
 
-    proof layout.starts_order(before, slot + 1)
     if owner is some(plane) { homes[plane].push(slot) }
     if slot < home_end and (owner is none or owner == changed) { vacant.push(slot) }
   }

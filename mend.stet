@@ -92,8 +92,6 @@ fn pattern_from_homes(
     invariant is_mended_so_far(job, pass, pattern, before.size, limits, band, 0)
 
     for waiting, demand in job.planes {
-      invariant is_mended_so_far(job, pass, pattern, before.size, limits, band, waiting)
-
       while pass.loaded(waiting) < demand.offsets[band + 1] {
         invariant is_mended_so_far(job, pass, pattern, before.size, limits, band, waiting)
         decreases before.size - pattern.size

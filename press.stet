@@ -100,6 +100,8 @@ pub fn sweep<E>(
   var slot: Size = skip_to_start(job, layout, first_band, edit buffers)
   spec start = slot
   for number in first_band..job.band_count {
+    // The earlier bands are printed, the head has only gone forward, and the buffers have the rest
+    // of what it read.
     invariant first_band + deliver.calls.size == number
     invariant has_swept(old disk, disk, layout, start, slot)
     invariant are_filled(old disk, job, layout, sizes, buffers, slot)
